@@ -1,0 +1,18 @@
+// The things that a room can hold, and the ways in which they come to harm.
+
+pub table Thing | label: Str {
+  teapot        | "Teapot"
+  cozy          | "Cozy"
+  knitting      | "Knitting"
+  boots         | "Boots"
+  candle        | "Candle"
+  supper        | "Supper"
+  cat           | "Cat"
+  owl           | "Owl"
+  spellbook     | "Spellbook"
+  broom         | "Broom"
+  moonflower    | "Moonflower"
+  frog          | "Frog"
+}
+
+pub type Harm = smashed | tangled | toppled | singed | drenched | sooty

@@ -1,0 +1,70 @@
+// The undo spell itself. No other file can change which events are undone.
+import ./events { Event, causes_come_first, fallout, stems_from }
+import ./things { Thing }
+
+// `undone` gets an entry each time that an event is undone.
+pub type Timeline { pub readonly events: List<Event>, pub readonly undone: List<Int> }
+  claim causes_come_first(@events)
+  claim every id in @undone { 0 <= id < @events.size }
+  // No event is undone twice.
+  claim every later in 0..@undone.size {
+    every earlier in 0..later { @undone[earlier] != @undone[later] }
+  }
+  // Nothing is left standing once one of its causes has gone.
+  claim every id in 0..@events.size {
+    every cause in @events[id].causes {
+      if @undone.has(cause) { @undone.has(id) }
+    }
+  }
+
+// Returns none if an event names a cause that didn't come before it.
+pub fn Timeline.of(take events: List<Event>) -> Timeline? {
+  claim (result is not none) == causes_come_first(events)
+  claim if result is some(timeline) { timeline.events == events and timeline.undone.is_empty() }
+
+  for id, event in events {
+    if not event.causes.all(cause => 0 <= cause < id) { return none }
+  }
+
+  Timeline { events, undone: [] }
+}
+
+pub fn Timeline.stands(self, id: Int) -> Bool { not @undone.has(id) }
+
+// The newest event of this thing's that still stands, which is the next that the wand would undo.
+pub fn Timeline.latest(self, thing: Thing) -> Int? {
+  claim if result is some(id) {
+    0 <= id < @events.size and @events[id].thing == thing and @stands(id)
+  }
+
+  claim every id in (result else -1) + 1..@events.size {
+    @events[id].thing != thing or not @stands(id)
+  }
+
+  for id, event in reverse @events {
+    if event.thing == thing and @stands(id) { return id }
+  }
+
+  none
+}
+
+// Rewinds a thing by one event.
+pub fn Timeline.rewind(edit self, thing: Thing) {
+  claim identical(@events, old @events)
+  claim if old @latest(thing) is none { identical(self, old self) }
+
+  // Undoing an event also undoes everything that depended on it, and nothing else.
+  claim if old @latest(thing) is some(root) {
+    every id: Int {
+      @undone.has(id) == ((old @undone).has(id) or stems_from(@events, id, root))
+    }
+  }
+
+  // The record is only ever added to, so it can't hide an event that was undone twice.
+  claim @undone.size >= old @undone.size and @undone[..old @undone.size] == old @undone
+
+  root = @latest(thing) else return
+  for id in fallout(@events, root) {
+    if not @undone.has(id) { @undone.push(id) }
+  }
+}

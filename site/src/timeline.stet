@@ -68,3 +68,32 @@ pub fn Timeline.rewind(edit self, thing: Thing) {
     if not @undone.has(id) { @undone.push(id) }
   }
 }
+
+// How things would be after rewinding each of these in turn.
+pub fn Timeline.after(self, rewinds: [Thing]) -> Timeline {
+  var later = self
+  for thing in rewinds { later.rewind(thing) }
+  later
+}
+
+// Whether every accident has been undone.
+pub fn Timeline.is_mended(self) -> Bool {
+  claim result == (every id in 0..@events.size {
+    if @events[id].kind is :accident(_) { @undone.has(id) }
+  })
+
+  for id, event in @events {
+    if event.is_accident() and @stands(id) { return false }
+  }
+
+  true
+}
+
+// Whether every precious event still stands.
+pub fn Timeline.is_unspoiled(self) -> Bool {
+  claim result == (every id in 0..@events.size {
+    if @events[id].treasure is not none { not @undone.has(id) }
+  })
+
+  @undone.all(id => not @events[id].is_precious())
+}

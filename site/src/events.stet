@@ -19,6 +19,19 @@ pub data Event {
 pub fn Event.is_accident(self) -> Bool { @kind is :accident(_) }
 pub fn Event.is_precious(self) -> Bool { @treasure is not none }
 
+pub fn ids_where(events: [Event], is_wanted: fn(Event) -> Bool) -> List<Int> {
+  var ids = List<Int>()
+  for id, event in events {
+    if is_wanted(event) { ids.push(id) }
+  }
+
+  ids
+}
+
+pub fn history_of(events: [Event], thing: Thing) -> List<Int> {
+  ids_where(events, event => event.thing == thing)
+}
+
 pub spec fn causes_come_first(events: [Event]) -> Bool {
   every id in 0..events.size {
     every cause in events[id].causes { 0 <= cause < id }

@@ -1,0 +1,41 @@
+// A room's history while it's being written.
+import ./events { Event, Kind }
+import ./lore { Step }
+import ./things { Thing }
+
+pub data Story { events: List<Event> = [] }
+
+// A story in which each of these things has just been made.
+pub fn Story.new(cast: [Thing]) -> Story {
+  var story = Story {}
+  for thing in Thing.all {
+    if not cast.has(thing) { continue }
+    for step in lore.making_of(thing) { _ = story.add(thing, :making, step) }
+  }
+
+  // Turning the teapot back into clay does away with the smash, but is no way to mend it.
+  if story.making_ids(:teapot).last() is some(fired) { story.events[fired].treasure = "the teapot" }
+  story
+}
+
+pub fn Story.length_of(self, thing: Thing) -> Int { @events.count(event => event.thing == thing) }
+
+fn Story.making_ids(self, thing: Thing) -> List<Int> {
+  events.history_of(@events, thing).filter(id => @events[id].kind == :making)
+}
+
+// Adds an event, and returns its id. It depends on the thing's having been made so far, but not on
+// whatever else has happened to the thing since.
+pub fn Story.add(edit self, thing: Thing, kind: Kind, step: Step, cause: Int? = none) -> Int {
+  var event = Event { thing, kind, text: step.text }
+  if @making_ids(thing).last() is some(made) { event.causes.push(made) }
+  if step.debt is some(debt) and @making_ids(debt.from).get(debt.step) is some(lent) {
+    event.causes.push(lent)
+    event.text += ", {debt.text}"
+  }
+
+  if cause is some(id) { event.causes.push(id) }
+  if kind == :keepsake { event.treasure = Text(lore.treasure_of(thing).0) }
+  @events.push(event)
+  @events.size - 1
+}

@@ -1,0 +1,33 @@
+test "the wool is spun, knitted and made into a cozy, each step depending on the last" {
+  story = Story([:cozy])
+  expect story.events.map(event => event.text)
+    == ["Wool spun into yarn", "Knitted in stripes", "Sewn into a tea cozy"]
+  expect story.events.map(event => event.causes) == [[], [0], [1]]
+}
+
+test "the shoelaces share the cozy's past, if the cozy is in the room" {
+  var shared = Story([:boots, :cozy]), alone = Story([:boots])
+  _ = shared.add(:boots, :keepsake, lore.keepsake_of(:boots))
+  _ = alone.add(:boots, :keepsake, lore.keepsake_of(:boots))
+
+  laces = Event { thing: :boots, kind: :keepsake, treasure: "the shoelaces" }
+  expect shared.events[5]
+    == Event { ..laces, text: "Given new shoelaces, plaited from the cozy's yarn", causes: [4, 0] }
+  expect alone.events[2] == Event { ..laces, text: "Given new shoelaces", causes: [1] }
+}
+
+test "the finished teapot is precious, and no other making is" {
+  precious = Story(Thing.all).events.filter(event => event.is_precious())
+  expect precious.map(event => event.text) == ["Glazed blue and fired"]
+}
+
+test "with everything in the room, every debt finds the step that it's owed to" {
+  story = Story(Thing.all)
+  for thing in Thing.all {
+    history = events.history_of(story.events, thing)
+    for at, step in lore.making_of(thing) {
+      debt = step.debt else continue
+      expect story.events[history[at]].causes.any(id => story.events[id].thing == debt.from)
+    }
+  }
+}

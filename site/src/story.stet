@@ -18,7 +18,17 @@ pub fn Story.new(cast: [Thing]) -> Story {
   story
 }
 
-pub fn Story.length_of(self, thing: Thing) -> Int { @events.count(event => event.thing == thing) }
+pub fn Story.is_harmed(self, thing: Thing) -> Bool {
+  @events.any(event => event.thing == thing and event.is_accident())
+}
+
+pub fn Story.has_keepsake(self, thing: Thing) -> Bool {
+  @events.any(event => event.thing == thing and event.kind == :keepsake)
+}
+
+pub fn Story.add_keepsake(edit self, thing: Thing) {
+  _ = @add(thing, :keepsake, lore.keepsake_of(thing))
+}
 
 fn Story.making_ids(self, thing: Thing) -> List<Int> {
   events.history_of(@events, thing).filter(id => @events[id].kind == :making)

@@ -7,8 +7,8 @@ test "the wool is spun, knitted and made into a cozy, each step depending on the
 
 test "the shoelaces share the cozy's past, if the cozy is in the room" {
   var shared = Story([:boots, :cozy]), alone = Story([:boots])
-  _ = shared.add(:boots, :keepsake, lore.keepsake_of(:boots))
-  _ = alone.add(:boots, :keepsake, lore.keepsake_of(:boots))
+  shared.add_keepsake(:boots)
+  alone.add_keepsake(:boots)
 
   laces = Event { thing: :boots, kind: :keepsake, treasure: "the shoelaces" }
   expect shared.events[5]

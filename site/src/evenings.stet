@@ -1,0 +1,36 @@
+// The seven evenings of the apprentice's week, each harder than the last.
+
+pub table Evening | label: Str  | title: Str                 | lesson: Str {
+  monday          | "Monday"    | "The loose loop"           | "Both accidents began with the cozy. Rewind it by one event, and then let go."
+  tuesday         | "Tuesday"   | "One thing led to another" | "Follow the red threads back. One rewind at the root undoes a whole chain."
+  wednesday       | "Wednesday" | "Buried treasure"          | "An accident lies behind something precious. Leave that thing be, and undo the cause."
+  thursday        | "Thursday"  | "A happy accident"         | "Some good came of the mischief. Cut the chain after the gold thread leaves it."
+  friday          | "Friday"    | "Crossed threads"          | "Look before you cast. The wizard only sets out at your first spell."
+  saturday        | "Saturday"  | "A full house"             | "The wand is getting frisky. If you miss a thing, wait for it to swing back."
+  sunday          | "Sunday"    | "Pandemonium"              | "Everything has happened at once. There's a way through, as there always is."
+}
+
+// What goes into an evening's rooms.
+pub data Recipe {
+  things: Int,
+  // The length of each chain of mischief.
+  chains: List<Int>,
+  accidents: Int,
+  // Keepsakes that came before the trouble, that lie on top of an accident, and that came of
+  // mischief.
+  early: Int,
+  burying: Int = 0,
+  lucky: Int = 0,
+  // How many rewinds the shortest plan takes.
+  par: Int,
+}
+
+pub table recipe_for(evening: Evening) -> Recipe {
+  :monday    => Recipe { things: 5, chains: [1], accidents: 2, early: 3, par: 1 }
+  :tuesday   => Recipe { things: 6, chains: [3, 1], accidents: 4, early: 3, par: 2 }
+  :wednesday => Recipe { things: 6, chains: [2, 2], accidents: 4, early: 2, burying: 1, par: 3 }
+  :thursday  => Recipe { things: 7, chains: [4, 1], accidents: 4, early: 2, lucky: 1, par: 3 }
+  :friday    => Recipe { things: 7, chains: [3, 3], accidents: 5, early: 1, burying: 2, lucky: 1, par: 4 }
+  :saturday  => Recipe { things: 8, chains: [4, 3], accidents: 6, early: 2, burying: 1, lucky: 2, par: 4 }
+  :sunday    => Recipe { things: 8, chains: [3, 2, 2], accidents: 7, early: 2, burying: 2, lucky: 2, par: 5 }
+}

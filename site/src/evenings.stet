@@ -34,3 +34,6 @@ pub table recipe_for(evening: Evening) -> Recipe {
   :saturday  => Recipe { things: 8, chains: [4, 3], accidents: 6, early: 2, burying: 1, lucky: 2, par: 4 }
   :sunday    => Recipe { things: 8, chains: [3, 2, 2], accidents: 7, early: 2, burying: 2, lucky: 2, par: 5 }
 }
+
+// How long the wand takes to pass each thing. It gets quicker through the week.
+pub fn Evening.ms_per_place(self) -> Int { 1000 - 75 * Int(self) }

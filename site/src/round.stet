@@ -1,0 +1,96 @@
+// One attempt at a room: the wand, the button and the wizard's walk home.
+import ./room { Room }
+import ./things { Thing }
+import ./timeline { Timeline }
+import ./verdict
+import ./wand { Wand }
+
+// The wizard only sets out at the first press, so there's as long as you like to study the room.
+pub type Phase = studying | racing | over
+
+// One press of the button. `charge_ms` builds up to its next rewind.
+type Hold { charge_ms: Int = 0, rewinds: Int = 0 }
+
+// The spell is overeager, so each rewind comes sooner than the last.
+fn Hold.needed_ms(self) -> Int { max(520 - 80 * @rewinds, 240) }
+
+pub type Round {
+  pub readonly room: Room,
+  pub readonly timeline: Timeline,
+  pub readonly wand: Wand,
+  pub readonly phase: Phase = :studying,
+  // The thing that each rewind struck, in order.
+  pub readonly rewound: List<Thing> = [],
+  pub readonly elapsed_ms: Int = 0,
+  hold: Hold? = none,
+}
+
+pub fn Round.new(take room: Room, ms_per_place: Int) -> Round {
+  claim identical(result.timeline, room.start)
+
+  wand = Wand(room.things.size, ms_per_place)
+  Round { timeline: room.start, wand, room }
+}
+
+pub fn Round.target(self) -> Thing { @room.things[@wand.place()] }
+pub fn Round.is_held(self) -> Bool { @hold is not none }
+
+// How near the next rewind is, from 0 to 1.
+pub fn Round.charge(self) -> F64 {
+  hold = @hold else return 0.0
+  F64(hold.charge_ms) / F64(hold.needed_ms())
+}
+
+// There's time to wait a whole swing for each step of the room's plan, and ten seconds more.
+pub fn Round.allowed_ms(self) -> Int { 10_000 + @room.plan.size * @wand.period_ms() }
+
+pub fn Round.seconds_left(self) -> Int { max(@allowed_ms() - @elapsed_ms, 0).ceil_div(1000) }
+
+pub fn Round.press(edit self) {
+  claim identical(@timeline, old @timeline)
+
+  if @phase == :over or @is_held() { return }
+  @phase = :racing
+  @hold = Hold {}
+}
+
+// A mended room only counts once the button is let go, so even the last rewind can be overdone.
+pub fn Round.release(edit self) {
+  claim identical(@timeline, old @timeline) and not @is_held()
+
+  @hold = none
+  if @timeline.is_mended() or not verdict.has_teapot(@timeline) { @phase = :over }
+}
+
+pub fn Round.advance(edit self, ms: Int) {
+  // Only a held wand rewinds, and then just the thing that it points at, by one event.
+  claim identical(@timeline, old @timeline)
+    or (old @is_held() and identical(@timeline, (old @timeline).after([@target()])))
+  claim if old @phase == :over { identical(self, old self) }
+
+  if @phase == :over { return }
+  place_before = @wand.place()
+  @wand.swing(ms, @is_held())
+  @charge_spell(ms, @wand.place() != place_before)
+
+  if @phase == :racing { @elapsed_ms += ms }
+  if @elapsed_ms >= @allowed_ms() {
+    @hold = none
+    @phase = :over
+  }
+}
+
+// The charge starts afresh at each thing, so a late press doesn't strike the neighbor at once.
+fn Round.charge_spell(edit self, ms: Int, has_moved_on: Bool) {
+  hold = @hold else return
+  target = @target()
+  if has_moved_on or @timeline.latest(target) is none {
+    @hold = Hold { rewinds: hold.rewinds }
+  } else if hold.charge_ms + ms < hold.needed_ms() {
+    @hold = Hold { ..hold, charge_ms: hold.charge_ms + ms }
+  } else {
+    @hold = Hold { rewinds: hold.rewinds + 1 }
+    @timeline.rewind(target)
+    @rewound.push(target)
+  }
+}

@@ -1,0 +1,28 @@
+// What the wizard makes of the room when he gets home.
+import ./timeline { Timeline }
+
+pub table Verdict | stars: Int {
+  no_teapot       | 0
+  caught          | 0
+  costly          | 1
+  tidy            | 2
+  perfect         | 3
+}
+
+// Whether there's still a teapot, in however many pieces.
+pub fn has_teapot(timeline: Timeline) -> Bool {
+  not timeline.undone.any(
+    id => timeline.events[id].thing == :teapot and timeline.events[id].kind == :making
+  )
+}
+
+pub fn judge(timeline: Timeline, rewinds: Int, par: Int) -> Verdict {
+  claim (result.stars >= 1) == (has_teapot(timeline) and timeline.is_mended())
+  claim (result.stars >= 2) == (result.stars >= 1 and timeline.is_unspoiled())
+  claim (result.stars == 3) == (result.stars >= 2 and rewinds <= par)
+
+  if not has_teapot(timeline) { return :no_teapot }
+  if not timeline.is_mended() { return :caught }
+  if not timeline.is_unspoiled() { return :costly }
+  if rewinds > par { :tidy } else { :perfect }
+}

@@ -1,0 +1,23 @@
+// Steps that the page tests share.
+import test_tabs { BrowserTab, css, wait }
+
+// Waits for the wand to reach the near edge of a thing.
+pub fn await_wand(tab: BrowserTab, label: Str) {
+  while tab.texts(css(".targeted")) == [label] { wait(50ms) }
+  for _ in 0..400 {
+    if tab.texts(css(".targeted")) == [label] { return }
+    wait(50ms)
+  }
+
+  panic("the wand never came to {label}")
+}
+
+// Holds Space on a thing for long enough to rewind it by one to four events.
+pub fn rewind(tab: BrowserTab, label: Str, count: Int = 1) {
+  await_wand(tab, label)
+  tab.key_down("space")
+  wait([700ms, 1150ms, 1480ms, 1740ms][count - 1])
+  tab.key_up("space")
+}
+
+pub fn undone_count(tab: BrowserTab) -> Int { tab.count(css(".bead.undone")) }

@@ -1,0 +1,24 @@
+// Events, drawn as beads. Each sort has a shape of its own, as well as a color.
+import ../events { Event }
+
+pub type Sort = making | mischief | accident | precious
+
+pub fn sort_of(event: Event) -> Sort {
+  if event.is_precious() { return :precious }
+  if event.is_accident() { return :accident }
+  if event.kind == :mischief { :mischief } else { :making }
+}
+
+pub view Shape(sort: Sort) {
+  <g class="shape {sort.name}">
+    match sort {
+      :making => <circle r="9"/>
+      :mischief => <path d="M0-14L13 0L0 14L-13 0Z"/>
+      :accident => {
+        <path d="M0-18l5 7l8-2l-2 8l7 5l-7 5l2 8l-8-2l-5 7l-5-7l-8 2l2-8l-7-5l7-5l-2-8l8 2Z"/>
+        <path class="mark" d="M0-6V1M0 6.5h0"/>
+      }
+      :precious => <path d="M0 15C-26-2-11-21 0-8C11-21 26-2 0 15Z"/>
+    }
+  </g>
+}

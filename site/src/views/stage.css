@@ -1,0 +1,29 @@
+.stage {
+  display: block;
+  width: 100%;
+  border-radius: 14px;
+  user-select: none;
+}
+
+.plank, .plaque {
+  stroke: var(--ink);
+  stroke-width: 2;
+}
+
+.plank { fill: #a8703f; }
+.plaque { fill: #553428; }
+
+text {
+  fill: var(--paper);
+  font: 600 17px var(--font-heading);
+  text-anchor: middle;
+}
+
+.halo {
+  opacity: 0;
+  transition: opacity 0.12s;
+}
+
+.targeted .halo { opacity: 1; }
+.targeted .plaque { fill: var(--spell); }
+.targeted text { fill: var(--ink); }

@@ -1,0 +1,39 @@
+// The picture of the room.
+import ../game
+import ../layout
+import ../things { Thing }
+import ./apprentice { Apprentice, Beam }
+import ./scenery { Scenery }
+import ./web { Web }
+
+pub view Stage() {
+  <svg
+    class="stage"
+    viewBox="0 0 {layout.width} {layout.height}"
+    role="img"
+    aria-label="The wizard's room"
+  >
+    <Scenery/>
+    if game.phase != :over { <Beam/> }
+    for place, thing in game.room.things key thing { <Shelf thing={thing} place={place}/> }
+    <Web/>
+    <Apprentice/>
+  </svg>
+}
+
+view Shelf(thing: Thing, place: Int) {
+  live middle = layout.thing_at(place, game.room.things.size)
+
+  <g
+    class="shelf"
+    id="shelf-{thing.name}"
+    class.targeted={game.target == thing and game.phase != :over}
+    transform="translate({@middle.text()})"
+  >
+    <circle r="92" fill="url(#lamplight)"/>
+    <circle class="halo" r="92" fill="url(#spell-light)"/>
+    <rect class="plaque" x="-52" y="52" width="104" height="27" rx="7"/>
+    <rect class="plank" x="-66" y="46" width="132" height="10" rx="4"/>
+    <text y="73">{thing.label}</text>
+  </g>
+}

@@ -22,6 +22,14 @@ html, body {
   color: var(--paper);
 }
 
+/* The outline that all the drawings share. */
+.inked {
+  stroke: var(--ink);
+  stroke-width: 2.2;
+  stroke-linejoin: round;
+  stroke-linecap: round;
+}
+
 @media (prefers-reduced-motion: reduce) {
   * {
     animation: none !important;

@@ -38,3 +38,19 @@ test "Enter holds the button while it has the focus" {
   wait(3s)
   expect undone_count(tab) == 1
 }
+
+test "the teapot is drawn in pieces until its accident is undone" {
+  tab = open_tab("/")
+  expect tab.count(css("#shelf-teapot .smashed")) == 1
+  rewind(tab, "Cozy")
+  expect tab.count(css("#shelf-teapot .smashed")) == 0 and tab.count(css(".stage [data-harm]")) == 0
+}
+
+test "holding on too long turns the cozy into a sheep, and takes the laces but not the boots" {
+  tab = open_tab("/")
+  expect tab.count(css("#shelf-boots .keepsake")) == 2
+  rewind(tab, "Cozy", count: 4)
+  expect tab.attribute(css("#shelf-cozy .figure"), "data-made") == "0"
+  expect tab.attribute(css("#shelf-boots .figure"), "data-made") == "2"
+  expect tab.count(css("#shelf-boots .keepsake")) == 0
+}

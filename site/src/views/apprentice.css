@@ -1,10 +1,3 @@
-.apprentice {
-  stroke: var(--ink);
-  stroke-width: 2.2;
-  stroke-linejoin: round;
-  stroke-linecap: round;
-}
-
 .beam {
   opacity: 0.38;
   pointer-events: none;

@@ -26,7 +26,7 @@ pub view Beam() {
 }
 
 pub view Apprentice() {
-  <g class="apprentice" transform="translate({layout.hand.text()})">
+  <g class="inked" transform="translate({layout.hand.text()})">
     <path d="M-30 118q-14 0-12-7t30-4v11ZM30 118q14 0 12-7t-30-4v11Z" fill="#6b4028"/>
     <path d="M-20 66H20L34 110Q0 118-34 110Z" fill="#3f8f8a"/>
     <Face/>

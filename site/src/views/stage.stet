@@ -1,4 +1,6 @@
 // The picture of the room.
+import ../art/figure { Figure }
+import ../condition { Condition }
 import ../game
 import ../layout
 import ../things { Thing }
@@ -35,5 +37,8 @@ view Shelf(thing: Thing, place: Int) {
     <rect class="plaque" x="-52" y="52" width="104" height="27" rx="7"/>
     <rect class="plank" x="-66" y="46" width="132" height="10" rx="4"/>
     <text y="73">{thing.label}</text>
+    <g transform="translate(0 46) scale(1.08)">
+      <Figure thing={thing} state={Condition.of(game.timeline, thing)}/>
+    </g>
   </g>
 }

@@ -18,8 +18,9 @@ test "holding Space on the cozy undoes its loop and both accidents" {
 
 test "the spell stops when the pointer is let go, even away from the button" {
   tab = open_tab("/")
-  tab.point_at("Hold to rewind", 10, 10)
-  await_wand(tab, "Boots")
+  tab.set_frame_rate(20)
+  expect tab.texts(css(".targeted")) == ["Boots"]
+  tab.point_at("Hold to rewind", 30, 20)
   tab.pointer_down()
   wait(700ms)
   tab.point_at(css("h1"), 5, 5)

@@ -8,7 +8,7 @@ import ./things { Harm, Thing }
 table Force | harm: Harm | verb: Str            | teapot_verb: Str {
   snag      | :tangled   | "Tangled in"         | "Snagged and smashed by"
   bump      | :toppled   | "Knocked over by"    | "Knocked down and smashed by"
-  spark     | :singed    | "Set alight by"      | "Cracked to pieces by"
+  spark     | :singed    | "Singed by"          | "Cracked to pieces by"
   splash    | :drenched  | "Drenched by"        | "Sent sliding and smashed by"
   gust      | :sooty     | "Covered in soot by" | "Blown over and smashed by"
 }

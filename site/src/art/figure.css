@@ -1,7 +1,7 @@
 .pose { transition: transform 0.6s cubic-bezier(0.4, 0, 0.3, 1.5), filter 0.6s; }
 
-[data-harm="toppled"] .pose { transform: translate(-30px, -34px) rotate(74deg) scale(0.92); }
-[data-harm="sooty"] .pose { filter: brightness(0.55) saturate(0.3); }
+[data-harm="toppled"] .pose { transform: translate(-30px, -39px) rotate(74deg) scale(0.92); }
+[data-harm="sooty"] .pose { filter: brightness(0.62) saturate(0.35); }
 [data-harm="singed"] .pose { filter: brightness(0.8) sepia(0.4); }
 
 .appearing { animation: appear 0.45s cubic-bezier(0.3, 1.6, 0.5, 1); }

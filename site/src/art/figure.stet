@@ -2,7 +2,9 @@
 // across.
 import ../condition { Condition }
 import ../things { Harm, Thing }
+import ./creatures
 import ./household
+import ./study
 import ./teapot
 import ./woolens
 
@@ -24,7 +26,13 @@ pub view Drawing(thing: Thing, state: Condition) {
     :knitting => <woolens.Knitting state={state}/>
     :boots => <household.Boots state={state}/>
     :supper => <household.Supper state={state}/>
-    else => {}
+    :cat => <creatures.Cat state={state}/>
+    :owl => <creatures.Owl state={state}/>
+    :frog => <creatures.Frog state={state}/>
+    :candle => <study.Candle state={state}/>
+    :spellbook => <study.Spellbook state={state}/>
+    :broom => <study.Broom state={state}/>
+    :moonflower => <study.Moonflower state={state}/>
   }
 }
 
@@ -38,7 +46,7 @@ view Damage(harm: Harm) {
       <path d={knot} fill="none" stroke="#ffb3c0" stroke-width="3"/>
     }
     :singed => {
-      for (x, y) in [(-30, -14), (4, -52), (32, -6)] key x {
+      for (x, y) in [(-46, 0), (24, 2), (48, -1)] key x {
         <g transform="translate({x} {y})">
           <g class="flicker">
             <path

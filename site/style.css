@@ -22,6 +22,20 @@ html, body {
   color: var(--paper);
 }
 
+.panel {
+  display: grid;
+  gap: 0.5rem;
+  padding: 0.8rem 1rem;
+  border: 1px solid var(--edge);
+  border-radius: 14px;
+  background: var(--panel);
+  font-size: 0.9rem;
+  line-height: 1.35;
+}
+
+.panel :is(h2, h3, p, ol, ul) { margin: 0; }
+.panel h2 { font-size: 1.3rem; }
+
 /* The outline that all the drawings share. */
 .inked {
   stroke: var(--ink);

@@ -39,3 +39,9 @@ main {
   gap: 0.75rem 1.25rem;
   min-height: 6rem;
 }
+
+aside {
+  display: grid;
+  grid-template-columns: minmax(0, 1fr);
+  gap: 0.6rem;
+}

@@ -1,15 +1,18 @@
 // The Overeager Undo Spell: mend the teapot before the wizard gets home.
+import ./game
 import ./views/controls { HoldButton }
 import ./views/stage { Stage }
+import ./views/week { Briefing, Week }
 
 view Page() {
   <div class="page dark" on.keydown={controls.key_down(event)} on.keyup={controls.key_up(event)}>
-    <header><h1>"The Overeager Undo Spell"</h1></header>
+    <header><h1>"The Overeager Undo Spell"</h1><Week/></header>
     <main>
       <section class="play">
-        <Stage/>
+        <Stage key={game.chosen}/>
         <div class="console"><HoldButton/></div>
       </section>
+      <aside><Briefing/></aside>
     </main>
   </div>
 }

@@ -1,24 +1,23 @@
-import test_tabs { css, open_tab, wait }
+import test_tabs { css, wait }
 
-import ./player { await_wand, rewind, undone_count }
+import ./player { await_wand, open_room, rewind, undone_count }
 
 with test_tabs
 
 test "the wand sweeps the room and undoes nothing by itself" {
-  tab = open_tab("/")
+  tab = open_room(:monday, 1)
   for label in ["Teapot", "Cozy", "Knitting", "Boots", "Supper"] { await_wand(tab, label) }
   expect tab.count(css(".bead")) == 17 and undone_count(tab) == 0
 }
 
 test "holding Space on the cozy undoes its loop and both accidents" {
-  tab = open_tab("/")
+  tab = open_room(:monday, 1)
   rewind(tab, "Cozy")
   expect undone_count(tab) == 3
 }
 
 test "the spell stops when the pointer is let go, even away from the button" {
-  tab = open_tab("/")
-  tab.set_frame_rate(20)
+  tab = open_room(:monday, 1)
   expect tab.texts(css(".targeted")) == ["Boots"]
   tab.point_at("Hold to rewind", 30, 20)
   tab.pointer_down()
@@ -30,7 +29,7 @@ test "the spell stops when the pointer is let go, even away from the button" {
 }
 
 test "Enter holds the button while it has the focus" {
-  tab = open_tab("/")
+  tab = open_room(:monday, 1)
   tab.focus("Hold to rewind")
   await_wand(tab, "Boots")
   tab.key_down("enter")
@@ -41,14 +40,14 @@ test "Enter holds the button while it has the focus" {
 }
 
 test "the teapot is drawn in pieces until its accident is undone" {
-  tab = open_tab("/")
+  tab = open_room(:monday, 1)
   expect tab.count(css("#shelf-teapot .smashed")) == 1
   rewind(tab, "Cozy")
   expect tab.count(css("#shelf-teapot .smashed")) == 0 and tab.count(css(".stage [data-harm]")) == 0
 }
 
 test "holding on too long turns the cozy into a sheep, and takes the laces but not the boots" {
-  tab = open_tab("/")
+  tab = open_room(:monday, 1)
   expect tab.count(css("#shelf-boots .keepsake")) == 2
   rewind(tab, "Cozy", count: 4)
   expect tab.attribute(css("#shelf-cozy .figure"), "data-made") == "0"

@@ -1,9 +1,13 @@
 // The round that's being played, and the frames that move it on.
+import router
+
+import ./choice { Choice, rooms_per_evening }
 import ./dealer
 import ./evenings { Evening }
 import ./round { Round }
 
-pub var current = Round(dealer.deal(:monday, 1), Evening.monday.ms_per_place())
+pub var chosen = opening_choice()
+pub var current = new_round(@chosen)
 
 // The round changes at every frame. Views that read just these parts are redrawn far less often.
 pub live room = @current.room
@@ -11,6 +15,31 @@ pub live timeline = @current.timeline
 pub live phase = @current.phase
 pub live target = @current.target()
 pub live is_held = @current.is_held()
+
+fn opening_choice() -> Choice {
+  Choice.read(router.query("evening") else "", router.query("room") else "", any_room(:monday))
+}
+
+fn any_room(evening: Evening) -> Choice {
+  Choice { evening, number: 1 + Random.below(rooms_per_evening) }
+}
+
+fn new_round(wanted: Choice) -> Round {
+  Round(dealer.deal(wanted.evening, wanted.number), wanted.evening.ms_per_place())
+}
+
+pub fn open_new_room(evening: Evening) {
+  @chosen = any_room(evening)
+  start_over()
+}
+
+pub fn start_over() { @current = new_round(@chosen) }
+
+task show_room_in_address {
+  restart on @chosen
+
+  router.replace("?evening={@chosen.evening.name}&room={@chosen.number}")
+}
 
 pub fn press() { @current.press() }
 pub fn release() { @current.release() }

@@ -1,5 +1,13 @@
 // Steps that the page tests share.
-import test_tabs { BrowserTab, css, wait }
+import test_tabs { BrowserTab, css, open_tab, wait }
+
+import ./evenings { Evening }
+
+pub fn open_room(evening: Evening, number: Int) -> BrowserTab {
+  tab = open_tab("/?evening={evening.name}&room={number}")
+  tab.set_frame_rate(20)
+  tab
+}
 
 // Waits for the wand to reach the near edge of a thing.
 pub fn await_wand(tab: BrowserTab, label: Str) {

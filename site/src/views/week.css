@@ -1,0 +1,42 @@
+nav {
+  display: flex;
+  gap: 0.2rem;
+}
+
+nav button {
+  display: grid;
+  flex: 1;
+  justify-content: center;
+  justify-items: center;
+  gap: 0;
+  min-width: 2.9rem;
+  padding: 0.3rem 0.2rem;
+  border-radius: 8px;
+  color: var(--dim);
+  font-size: 0.85rem;
+  font-weight: 600;
+  line-height: 1.2;
+}
+
+nav button:hover { background: var(--panel); }
+
+nav button[aria-current="true"] {
+  background: var(--edge);
+  color: var(--paper);
+}
+
+.briefing { gap: 0.2rem; }
+
+header {
+  display: flex;
+  align-items: center;
+  margin: -0.35rem -0.5rem 0 0;
+}
+
+header button { padding-inline: 0.4rem; }
+
+.room {
+  flex: 1;
+  color: var(--dim);
+  font-size: 0.8rem;
+}

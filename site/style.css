@@ -34,7 +34,8 @@ html, body {
 }
 
 .panel :is(h2, h3, p, ol, ul) { margin: 0; }
-.panel h2 { font-size: 1.3rem; }
+
+h2 { font: 700 1.4rem/1.2 var(--font-heading); }
 
 /* The outline that all the drawings share. */
 .inked {

@@ -1,4 +1,4 @@
-import test_tabs { css, wait }
+import test_tabs { BrowserTab, css, wait }
 
 import ./player { await_wand, open_room, rewind, undone_count }
 
@@ -53,4 +53,21 @@ test "holding on too long turns the cozy into a sheep, and takes the laces but n
   expect tab.attribute(css("#shelf-cozy .figure"), "data-made") == "0"
   expect tab.attribute(css("#shelf-boots .figure"), "data-made") == "2"
   expect tab.count(css("#shelf-boots .keepsake")) == 0
+}
+
+// In this room, event 14 is the loose loop, 15 the smash and 16 the supper's tangle.
+test "a thread joins each cause to its effect, and is cut when the effect is undone" {
+  tab = open_room(:monday, 1)
+  expect tab.count(css(".thread")) == 5 and tab.count(css(".thread.trouble")) == 2
+
+  line = tab.attribute(css("#thread-14-15 .line"), "d") else ""
+  expect line.starts_with("M{bead_position(tab, 14)}Q") and line.ends_with(bead_position(tab, 15))
+
+  rewind(tab, "Supper")
+  expect tab.count(css(".cut")) == 1 and tab.count(css("#thread-14-16.cut")) == 1
+}
+
+fn bead_position(tab: BrowserTab, id: Int) -> Text {
+  transform = tab.attribute(css("#bead-{id}"), "transform") else panic("every bead has a place")
+  transform.replace("translate(", "").replace(")", "")
 }

@@ -16,6 +16,7 @@ pub data Point { x: F64, y: F64 }
 pub Point is vector
 
 pub fn Point.text(self) -> Text { "{@x.to_fixed(1)} {@y.to_fixed(1)}" }
+pub fn Point.distance_to(self, other: Point) -> F64 { (@x - other.x).hypot(@y - other.y) }
 
 pub fn degrees_per_place(places: Int) -> F64 { min(31.0, 165.0 / F64(places)) }
 

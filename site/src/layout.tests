@@ -9,6 +9,6 @@ test "the middle one of five things stands straight above the hand" {
 test "no two beads overlap" {
   points = beads(dealer.deal(each(Evening.all), each(1..4)))
   for at, point in points {
-    expect points[..at].all(other => (point.x - other.x).hypot(point.y - other.y) >= 36.0)
+    expect points[..at].all(other => point.distance_to(other) >= 36.0)
   }
 }

@@ -1,3 +1,43 @@
+.lane {
+  fill: none;
+  stroke: #b9b0ff1f;
+  stroke-width: 38;
+  stroke-linecap: round;
+}
+
+.thread {
+  color: var(--making);
+  stroke-width: 1.6;
+  opacity: 0.5;
+  pointer-events: none;
+}
+
+.thread.trouble {
+  color: var(--accident);
+  stroke-width: 2.6;
+  opacity: 0.9;
+}
+
+.thread.lucky { color: var(--precious); }
+
+.line {
+  fill: none;
+  stroke: currentColor;
+  stroke-dasharray: 1 2;
+}
+
+.arrow { fill: currentColor; }
+
+/* A thread burns away like a fuse, from its cause to its effect. */
+.cut .line {
+  stroke: var(--spell);
+  stroke-width: 4;
+  stroke-dashoffset: -1.01;
+  transition: stroke-dashoffset 0.7s ease-in;
+}
+
+.cut .arrow { display: none; }
+
 .ghost {
   fill: none;
   stroke: var(--making);

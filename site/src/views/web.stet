@@ -1,14 +1,43 @@
 // The room's past, hanging between the things and the wand.
+import ../events
 import ../game
 import ../layout
+import ../threads { Thread }
 import ./beads
+import ../things
 
 live points = layout.beads(game.room)
+live all_threads = threads.threads_of(game.room)
 live next_to_go = if game.phase == :over { none } else { game.timeline.latest(game.target) }
 
 pub view Web() {
+  for thing in game.room.things { <Lane thing={thing}/> }
+  for at, thread in @all_threads key at { <Strand thread={thread}/> }
   for id in 0..game.timeline.events.size { <Bead id={id}/> }
   if @next_to_go is some(id) { <Charge id={id}/> }
+}
+
+// A band that gathers one thing's beads.
+view Lane(thing: things.Thing) {
+  live stops = events.history_of(game.room.start.events, thing).map(id => @points[id].text())
+
+  <path class="lane" d="M{@stops.join("L")}"/>
+}
+
+view Strand(thread: Thread) {
+  live cause = game.room.start.events[thread.cause]
+  live effect = game.room.start.events[thread.effect]
+
+  <g
+    class="thread"
+    id="thread-{thread.cause}-{thread.effect}"
+    class.trouble={@cause.kind == :mischief}
+    class.lucky={@cause.kind == :mischief and @effect.is_precious()}
+    class.cut={not game.timeline.stands(thread.effect)}
+  >
+    <path class="line" d={thread.path()} pathLength="1"/>
+    <path class="arrow" d="M7 0L-7 6.5L-4 0L-7-6.5Z" transform={thread.arrow()}/>
+  </g>
 }
 
 view Bead(id: Int) {

@@ -1,6 +1,8 @@
 // The Overeager Undo Spell: mend the teapot before the wizard gets home.
 import ./game
+import ./views/caption { Caption }
 import ./views/controls { HoldButton }
+import ./views/histories { Histories }
 import ./views/stage { Stage }
 import ./views/week { Briefing, Week }
 
@@ -10,9 +12,9 @@ view Page() {
     <main>
       <section class="play">
         <Stage key={game.chosen}/>
-        <div class="console"><HoldButton/></div>
+        <div class="console"><HoldButton/><Caption/></div>
       </section>
-      <aside><Briefing/></aside>
+      <aside><Briefing/><Histories key={game.chosen}/></aside>
     </main>
   </div>
 }

@@ -4,6 +4,7 @@ import router
 import ./choice { Choice, rooms_per_evening }
 import ./dealer
 import ./evenings { Evening }
+import ./inspection
 import ./round { Round }
 
 pub var chosen = opening_choice()
@@ -12,6 +13,7 @@ pub var current = new_round(@chosen)
 // The round changes at every frame. Views that read just these parts are redrawn far less often.
 pub live room = @current.room
 pub live timeline = @current.timeline
+pub live rewound = @current.rewound
 pub live phase = @current.phase
 pub live target = @current.target()
 pub live is_held = @current.is_held()
@@ -33,7 +35,10 @@ pub fn open_new_room(evening: Evening) {
   start_over()
 }
 
-pub fn start_over() { @current = new_round(@chosen) }
+pub fn start_over() {
+  @current = new_round(@chosen)
+  inspection.look_at_thing(:teapot)
+}
 
 task show_room_in_address {
   restart on @chosen
@@ -41,7 +46,11 @@ task show_room_in_address {
   router.replace("?evening={@chosen.evening.name}&room={@chosen.number}")
 }
 
-pub fn press() { @current.press() }
+pub fn press() {
+  @current.press()
+  inspection.look_away()
+}
+
 pub fn release() { @current.release() }
 
 task swing {

@@ -11,10 +11,10 @@ pub fn open_room(evening: Evening, number: Int) -> BrowserTab {
 
 // Waits for the wand to reach the near edge of a thing.
 pub fn await_wand(tab: BrowserTab, label: Str) {
-  while tab.texts(css(".targeted")) == [label] { wait(50ms) }
-  for _ in 0..400 {
+  while tab.texts(css(".targeted")) == [label] { wait(150ms) }
+  for _ in 0..100 {
     if tab.texts(css(".targeted")) == [label] { return }
-    wait(50ms)
+    wait(150ms)
   }
 
   panic("the wand never came to {label}")

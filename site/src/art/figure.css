@@ -34,3 +34,8 @@
 @keyframes flicker {
   to { scale: 0.92 1.12; }
 }
+
+.portrait {
+  width: 100%;
+  height: 100%;
+}

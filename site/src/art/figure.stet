@@ -1,6 +1,7 @@
 // Draws any thing in any condition. Each drawing stands on the origin, and is about 100 units
 // across.
 import ../condition { Condition }
+import ../lore
 import ../things { Harm, Thing }
 import ./creatures
 import ./household
@@ -19,7 +20,14 @@ pub view Figure(thing: Thing, state: Condition) {
   </g>
 }
 
-pub view Drawing(thing: Thing, state: Condition) {
+// A thing as it should be, finished and unharmed.
+pub view Portrait(thing: Thing) {
+  <svg class="portrait inked" viewBox="-60 -106 120 112" role="img" aria-label={thing.label}>
+    <Drawing thing={thing} state={Condition { made: lore.making_of(thing).size }}/>
+  </svg>
+}
+
+view Drawing(thing: Thing, state: Condition) {
   match thing {
     :teapot => <teapot.Teapot state={state}/>
     :cozy => <woolens.Cozy state={state}/>

@@ -9,6 +9,11 @@ const shards: List<Text> = [
   "M-8-38L4-30L22-40L26-18L20 4H-12L-20-20Z",
 ]
 
+// Draw this once in the page, however many teapots it shows.
+pub view ShardOutlines() {
+  for at, outline in shards key at { <clipPath id="shard-{at}"><path d={outline}/></clipPath> }
+}
+
 pub view Teapot(state: Condition) {
   match state.made {
     0 => {
@@ -18,8 +23,7 @@ pub view Teapot(state: Condition) {
     1 => <g fill="#cf9366"><Pot/></g>
     else => {
       <g class.smashed={state.harm is not none}>
-        for at, outline in shards key at {
-          <clipPath id="shard-{at}"><path d={outline}/></clipPath>
+        for at in 0..shards.size {
           <g class="shard shard-{at}" clip-path="url(#shard-{at})"><GlazedPot/></g>
         }
         <g class="whole"><GlazedPot/></g>

@@ -13,3 +13,9 @@
   stroke-width: 3.5;
   stroke-linecap: round;
 }
+
+.symbol {
+  flex: none;
+  width: 1.35em;
+  height: 1.35em;
+}

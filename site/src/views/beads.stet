@@ -22,3 +22,10 @@ pub view Shape(sort: Sort) {
     }
   </g>
 }
+
+// A bead in a line of text.
+pub view Symbol(sort: Sort) {
+  <svg class="symbol" viewBox="-19 -19 38 38" role="img" aria-label={sort.name}>
+    <Shape sort={sort}/>
+  </svg>
+}

@@ -5,6 +5,9 @@
   user-select: none;
 }
 
+.shelf { cursor: pointer; }
+.shelf > circle { pointer-events: none; }
+
 .plank, .plaque {
   stroke: var(--ink);
   stroke-width: 2;

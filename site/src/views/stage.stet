@@ -1,7 +1,9 @@
 // The picture of the room.
 import ../art/figure { Figure }
+import ../art/teapot { ShardOutlines }
 import ../condition { Condition }
 import ../game
+import ../inspection
 import ../layout
 import ../things { Thing }
 import ./apprentice { Apprentice, Beam }
@@ -15,6 +17,7 @@ pub view Stage() {
     role="img"
     aria-label="The wizard's room"
   >
+    <ShardOutlines/>
     <Scenery/>
     if game.phase != :over { <Beam/> }
     for place, thing in game.room.things key thing { <Shelf thing={thing} place={place}/> }
@@ -31,6 +34,7 @@ view Shelf(thing: Thing, place: Int) {
     id="shelf-{thing.name}"
     class.targeted={game.target == thing and game.phase != :over}
     transform="translate({@middle.text()})"
+    on.click={inspection.look_at_thing(thing)}
   >
     <circle r="92" fill="url(#lamplight)"/>
     <circle class="halo" r="92" fill="url(#spell-light)"/>

@@ -59,3 +59,20 @@
   stroke: var(--spell);
   pointer-events: none;
 }
+
+.reach {
+  fill: transparent;
+  cursor: help;
+}
+
+.doomed .reach { fill: #7df3e166; }
+.doomed.dear .reach { fill: #ff5d73b3; }
+
+.thread.doomed {
+  stroke-width: 4.5;
+  opacity: 1;
+}
+
+/* While a forecast is showing, all that it leaves alone steps back. */
+.forecasting .bead:not(.doomed) { opacity: 0.4; }
+.forecasting .thread:not(.doomed) { opacity: 0.15; }

@@ -1,24 +1,38 @@
 // The room's past, hanging between the things and the wand.
 import ../events
+import ../forecast
 import ../game
+import ../inspection
 import ../layout
 import ../threads { Thread }
 import ./beads
-import ../things
+import ../things { Thing }
 
 live points = layout.beads(game.room)
 live all_threads = threads.threads_of(game.room)
 live next_to_go = if game.phase == :over { none } else { game.timeline.latest(game.target) }
 
+// The events that would come undone with the one that's being looked at, or else with the wand's
+// next.
+live doomed =
+  doomed_with(if inspection.event_id is none { @next_to_go } else { inspection.event_id })
+
+fn doomed_with(root: Int?) -> List<Int> {
+  id = root else return []
+  forecast.rewinding_to(game.timeline, id).undone
+}
+
 pub view Web() {
-  for thing in game.room.things { <Lane thing={thing}/> }
-  for at, thread in @all_threads key at { <Strand thread={thread}/> }
-  for id in 0..game.timeline.events.size { <Bead id={id}/> }
-  if @next_to_go is some(id) { <Charge id={id}/> }
+  <g class.forecasting={inspection.event_id is not none and not @doomed.is_empty()}>
+    for thing in game.room.things { <Lane thing={thing}/> }
+    for at, thread in @all_threads key at { <Strand thread={thread}/> }
+    for id in 0..game.timeline.events.size { <Bead id={id}/> }
+    if @next_to_go is some(id) { <Charge id={id}/> }
+  </g>
 }
 
 // A band that gathers one thing's beads.
-view Lane(thing: things.Thing) {
+view Lane(thing: Thing) {
   live stops = events.history_of(game.room.start.events, thing).map(id => @points[id].text())
 
   <path class="lane" d="M{@stops.join("L")}"/>
@@ -33,6 +47,7 @@ view Strand(thread: Thread) {
     id="thread-{thread.cause}-{thread.effect}"
     class.trouble={@cause.kind == :mischief}
     class.lucky={@cause.kind == :mischief and @effect.is_precious()}
+    class.doomed={@doomed.has(thread.cause) and @doomed.has(thread.effect)}
     class.cut={not game.timeline.stands(thread.effect)}
   >
     <path class="line" d={thread.path()} pathLength="1"/>
@@ -41,14 +56,21 @@ view Strand(thread: Thread) {
 }
 
 view Bead(id: Int) {
+  live told = game.room.start.events[id]
+
   <g
     class="bead"
     id="bead-{id}"
     class.undone={not game.timeline.stands(id)}
+    class.doomed={@doomed.has(id)}
+    class.dear={@told.is_precious()}
     transform="translate({@points[id].text()})"
+    on.pointerenter={inspection.look_at_event(@told.thing, id)}
+    on.pointerleave={inspection.pointer_left(event)}
   >
+    <circle class="reach" r="21"/>
     <circle class="ghost" r="6"/>
-    <g class="gem"><beads.Shape sort={beads.sort_of(game.timeline.events[id])}/></g>
+    <g class="gem"><beads.Shape sort={beads.sort_of(@told)}/></g>
   </g>
 }
 

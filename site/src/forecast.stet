@@ -1,0 +1,46 @@
+// What rewinding would do, or has just done. Both are found by casting the real spell on a copy, so
+// they can't disagree with it.
+import ./things { Thing }
+import ./timeline { Timeline }
+import ./words
+
+pub data Outcome {
+  rewinds: Int,
+  // The events that come undone, starting with the first that the wand strikes.
+  undone: List<Int>,
+  accidents: Int,
+  treasures: List<Text>,
+}
+
+// Rewinding a thing until its event `id` is undone. Any newer events of that thing's go first.
+pub fn rewinding_to(timeline: Timeline, id: Int) -> Outcome {
+  var later = timeline, rewinds = 0
+  while later.stands(id) {
+    later.rewind(timeline.events[id].thing)
+    rewinds += 1
+  }
+
+  between(timeline, later, rewinds)
+}
+
+pub fn last_rewind(start: Timeline, rewound: [Thing]) -> Outcome? {
+  if rewound.is_empty() { return none }
+  between(start.after(rewound[..rewound.size - 1]), start.after(rewound), 1)
+}
+
+pub fn between(earlier: Timeline, later: Timeline, rewinds: Int) -> Outcome {
+  undone = later.undone[earlier.undone.size..]
+  Outcome {
+    rewinds,
+    undone,
+    accidents: undone.count(id => later.events[id].is_accident()),
+    treasures: undone.filter_map(id => later.events[id].treasure),
+  }
+}
+
+// Such as "3 events, mending 2 accidents and losing nothing precious".
+pub fn Outcome.summary(self) -> Text {
+  mended = if @accidents == 0 { "nothing" } else { @accidents.with_noun("accident", "accidents") }
+  lost = if @treasures.is_empty() { "nothing precious" } else { words.listed(@treasures) }
+  "{@undone.size.with_noun("event", "events")}, mending {mended} and losing {lost}"
+}

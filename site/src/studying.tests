@@ -1,0 +1,64 @@
+import test_tabs { css, role }
+
+import ./player { await_wand, open_room, rewind, undone_count }
+
+with test_tabs
+
+test "a thing's history is told oldest first, with what's undone struck out" {
+  tab = open_room(:monday, 1)
+  expect tab.texts(css(".entry")) == [
+    "Thrown on the wheel",
+    "Glazed blue and fired",
+    "Snagged and smashed by the cozy's loose loop",
+  ]
+
+  rewind(tab, "Boots")
+  tab.click(role(:tab, "Boots"))
+  expect tab.texts(css(".histories h3")) == ["Boots, once a piece of hide"]
+  expect tab.texts(css(".entry span")) == ["Cut into soles", "Stitched into boots"]
+  expect tab.texts(css(".entry del")) == ["Given new shoelaces, plaited from the cozy's yarn"]
+}
+
+test "pointing at a bead marks exactly the beads that rewinding to it then undoes" {
+  tab = open_room(:monday, 1)
+  tab.hover(css("#bead-2"))
+  expect tab.texts(css(".caption p")) == [
+    "Cozy: Wool spun into yarn",
+    "4 rewinds would undo 13 events, mending 2 accidents and losing the supper, the knitting and the shoelaces.",
+  ]
+
+  ids = List.filled_by(17, id => id)
+  marked = ids.filter(id => tab.count(css("#bead-{id}.doomed")) == 1)
+  expect marked == [2, 3, 4, 5, 6, 9, 10, 11, 12, 13, 14, 15, 16]
+  rewind(tab, "Cozy", count: 4)
+  expect ids.filter(id => tab.count(css("#bead-{id}.undone")) == 1) == marked
+}
+
+test "the keyboard gets the same forecast" {
+  tab = open_room(:monday, 1)
+  tab.focus(css(".entry", text: "Glazed blue and fired"))
+  expect tab.is_visible("2 rewinds would undo 2 events, mending 1 accident and losing the teapot.")
+}
+
+test "left alone, the beads show what the wand would undo next" {
+  tab = open_room(:monday, 1)
+  await_wand(tab, "Cozy")
+  expect tab.count(css(".bead.doomed")) == 3 and tab.count(css(".thread.doomed")) == 2
+}
+
+test "the caption reports the last rewind" {
+  tab = open_room(:monday, 1)
+  rewind(tab, "Supper", count: 2)
+  expect tab.texts(css(".caption p")) == [
+    "Supper: Topped with dumplings",
+    "That undid 1 event, mending nothing and losing the supper.",
+  ]
+}
+
+test "an event that's being looked at isn't carried into a smaller room" {
+  tab = open_room(:sunday, 1)
+  tab.hover(css("#bead-35"))
+  tab.press_in(css("#evening-monday"), "enter")
+  expect tab.is_visible("The wizard's teapot is in pieces, and he's due home.")
+  expect undone_count(tab) == 0
+}

@@ -1,0 +1,42 @@
+// The words beside the button: a forecast for the event that's being looked at, or else a report of
+// the last rewind.
+import ../forecast
+import ../game
+import ../inspection
+
+pub view Caption() {
+  live last = forecast.last_rewind(game.room.start, game.rewound)
+
+  <div class="caption" role="status">
+    if inspection.event_id is some(id) {
+      <Heading id={id}/>
+      <Forecast id={id}/>
+    } else if @last is some(last) {
+      <Heading id={last.undone[0]}/>
+      <p class.costly={not last.treasures.is_empty()}>"That undid {last.summary()}."</p>
+    } else {
+      <p class="heading">"The wizard's teapot is in pieces, and he's due home."</p>
+      <p>"Hold as the wand passes a thing to rewind it. Point at a bead to see what would go."</p>
+    }
+  </div>
+}
+
+view Heading(id: Int) {
+  live told = game.timeline.events[id]
+
+  <p class="heading" class.undone={not game.timeline.stands(id)}>
+    "{@told.thing.label}: {@told.text}"
+  </p>
+}
+
+view Forecast(id: Int) {
+  live outcome = forecast.rewinding_to(game.timeline, id)
+
+  if @outcome.rewinds == 0 {
+    <p>"This has been undone, so it never happened."</p>
+  } else {
+    <p class.costly={not @outcome.treasures.is_empty()}>
+      "{@outcome.rewinds.with_noun("rewind", "rewinds")} would undo {@outcome.summary()}."
+    </p>
+  }
+}

@@ -3,6 +3,7 @@ import ./game
 import ./views/caption { Caption }
 import ./views/controls { HoldButton }
 import ./views/histories { Histories }
+import ./views/ledger { Ledger }
 import ./views/stage { Stage }
 import ./views/week { Briefing, Week }
 
@@ -14,7 +15,7 @@ view Page() {
         <Stage key={game.chosen}/>
         <div class="console"><HoldButton/><Caption/></div>
       </section>
-      <aside><Briefing/><Histories key={game.chosen}/></aside>
+      <aside><Briefing/><Ledger/><Histories key={game.chosen}/></aside>
     </main>
   </div>
 }

@@ -45,3 +45,8 @@ aside {
   grid-template-columns: minmax(0, 1fr);
   gap: 0.6rem;
 }
+
+.scene {
+  position: relative;
+  container-type: inline-size;
+}

@@ -2,6 +2,7 @@
 import ./game
 import ./views/caption { Caption }
 import ./views/controls { HoldButton }
+import ./views/ending
 import ./views/histories { Histories }
 import ./views/ledger { Ledger }
 import ./views/stage { Stage }
@@ -12,8 +13,18 @@ view Page() {
     <header><h1>"The Overeager Undo Spell"</h1><Week/></header>
     <main>
       <section class="play">
-        <Stage key={game.chosen}/>
-        <div class="console"><HoldButton/><Caption/></div>
+        <div class="scene">
+          <Stage key={game.chosen}/>
+          if game.phase == :over { <ending.Homecoming/> }
+        </div>
+        <div class="console">
+          if game.phase == :over {
+            <ending.Result/>
+          } else {
+            <HoldButton/>
+            <Caption/>
+          }
+        </div>
       </section>
       <aside><Briefing/><Ledger/><Histories key={game.chosen}/></aside>
     </main>

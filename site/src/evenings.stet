@@ -37,3 +37,6 @@ pub table recipe_for(evening: Evening) -> Recipe {
 
 // How long the wand takes to pass each thing. It gets quicker through the week.
 pub fn Evening.ms_per_place(self) -> Int { 1000 - 75 * Int(self) }
+
+// Sunday goes on for as long as you like.
+pub fn Evening.next(self) -> Evening { Evening.all.get(Int(self) + 1) else self }

@@ -2,7 +2,7 @@
 import ./room { Room }
 import ./things { Thing }
 import ./timeline { Timeline }
-import ./verdict
+import ./verdict { Verdict, has_teapot, judge }
 import ./wand { Wand }
 
 // The wizard only sets out at the first press, so there's as long as you like to study the room.
@@ -46,6 +46,8 @@ pub fn Round.allowed_ms(self) -> Int { 10_000 + @room.plan.size * @wand.period_m
 
 pub fn Round.seconds_left(self) -> Int { max(@allowed_ms() - @elapsed_ms, 0).ceil_div(1000) }
 
+pub fn Round.verdict(self) -> Verdict { judge(@timeline, @rewound.size, @room.plan.size) }
+
 pub fn Round.press(edit self) {
   claim identical(@timeline, old @timeline)
 
@@ -59,7 +61,7 @@ pub fn Round.release(edit self) {
   claim identical(@timeline, old @timeline) and not @is_held()
 
   @hold = none
-  if @timeline.is_mended() or not verdict.has_teapot(@timeline) { @phase = :over }
+  if @timeline.is_mended() or not has_teapot(@timeline) { @phase = :over }
 }
 
 pub fn Round.advance(edit self, ms: Int) {

@@ -94,6 +94,6 @@ test "someone with ordinary reflexes can follow a room's plan before the wizard 
     var round = Round(room, evening.ms_per_place())
     for thing in room.plan { round.rewind_by_hand(thing) }
     expect round.phase == :over and round.seconds_left() >= 10
-    expect verdict.judge(round.timeline, round.rewound.size, room.plan.size) == :perfect
+    expect round.verdict() == :perfect
   }
 }

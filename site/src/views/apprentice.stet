@@ -2,7 +2,10 @@
 import ../game
 import ../layout
 
-live degrees = layout.angle_at(game.current.wand.position(), game.room.things.size)
+live swing = layout.angle_at(game.current.wand.position(), game.room.things.size)
+
+// The wand stands to attention when the wizard comes in.
+live degrees = if game.phase == :over { 0.0 } else { @swing }
 
 pub view Beam() {
   live length = layout.reach(@degrees) + 50.0

@@ -40,6 +40,7 @@ li { margin: 0; }
 .entry {
   display: flex;
   align-items: start;
+  justify-content: start;
   gap: 0.5rem;
   width: 100%;
   padding: 0.2rem 0.3rem;

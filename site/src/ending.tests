@@ -1,0 +1,60 @@
+import test_tabs { BrowserTab, css, wait }
+
+import ./player { open_room, rewind, undone_count }
+
+with test_tabs
+
+fn result_of(tab: BrowserTab) -> Text {
+  stars = tab.attribute(css(".result .stars"), "aria-label") else "no stars"
+  "{stars}. {tab.texts(css(".result h2, .result p")).join(". ")}"
+}
+
+test "mending the room at par earns three stars, and leads to the next evening" {
+  tab = open_room(:monday, 1)
+  rewind(tab, "Cozy")
+  expect result_of(tab)
+    == "3 of 3 stars. As if it never happened. That took 1 rewind, and can't be done in fewer."
+  expect tab.is_focused("On to Tuesday")
+  tab.press("enter")
+  expect tab.is_visible("One thing led to another")
+  rewind(tab, "Teapot")
+  expect tab.texts(css("#rewinds")) == ["1 rewind, par 2"]
+}
+
+test "undoing the accidents one by one earns two" {
+  tab = open_room(:monday, 1)
+  rewind(tab, "Teapot")
+  rewind(tab, "Supper")
+  expect result_of(tab)
+    == "2 of 3 stars. Mended, the long way. That took 2 rewinds. It can be done in 1."
+}
+
+test "losing something precious earns one, and the wizard notices" {
+  tab = open_room(:monday, 1)
+  rewind(tab, "Boots")
+  rewind(tab, "Cozy")
+  expect result_of(tab) == "1 of 3 stars. Mended, at a price. You lost the shoelaces."
+  expect tab.is_visible("Lovely tea. But whatever became of the shoelaces?")
+}
+
+test "unmaking the teapot is no way to mend it" {
+  tab = open_room(:monday, 1)
+  rewind(tab, "Teapot", count: 2)
+  expect result_of(tab).starts_with("0 of 3 stars. You unmade the teapot.")
+  tab.click("Try again")
+  expect undone_count(tab) == 0 and tab.is_visible("Monday, room 1")
+}
+
+test "a key that's still down when time runs out doesn't dismiss the verdict" {
+  key = each("space", "enter")
+  tab = open_room(:monday, 1)
+  rewind(tab, "Teapot")
+  wait(19s)
+  tab.focus("Hold to rewind")
+  tab.key_down(key)
+  wait(1s)
+  tab.key_repeat(key)
+  tab.key_up(key)
+  expect result_of(tab) == "0 of 3 stars. Caught in the act. Time ran out with 1 accident left."
+  expect not tab.is_visible("On to Tuesday")
+}

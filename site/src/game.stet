@@ -1,11 +1,16 @@
 // The round that's being played, and the frames that move it on.
 import router
+import storage
 
 import ./choice { Choice, rooms_per_evening }
 import ./dealer
 import ./evenings { Evening }
 import ./inspection
+import ./progress { Progress }
 import ./round { Round }
+
+live saved = storage.slot("progress", Progress {})
+pub live earned = @saved.value
 
 pub var chosen = opening_choice()
 pub var current = new_round(@chosen)
@@ -19,7 +24,8 @@ pub live target = @current.target()
 pub live is_held = @current.is_held()
 
 fn opening_choice() -> Choice {
-  Choice.read(router.query("evening") else "", router.query("room") else "", any_room(:monday))
+  usual = any_room(@earned.first_unmended())
+  Choice.read(router.query("evening") else "", router.query("room") else "", usual)
 }
 
 fn any_room(evening: Evening) -> Choice {
@@ -64,6 +70,13 @@ task swing {
     @current.advance(min(now - last_frame, 50))
     last_frame = now
   }
+}
+
+task save_stars {
+  run while @phase == :over
+
+  (evening, stars) = (@chosen.evening, @current.verdict().stars)
+  @saved.change(it => it.record(evening, stars))
 }
 
 // A key that's let go in another window is never reported.

@@ -33,3 +33,25 @@ test "Restart puts the same room back, and New room deals another" {
   tab.click("New room")
   expect undone_count(tab) == 0 and not tab.is_visible("Monday, room 1")
 }
+
+test "the best stars are kept, and the next visit opens at the first evening that isn't mended" {
+  tab = open_room(:monday, 1)
+  rewind(tab, "Cozy")
+  tab.click("Try again")
+  rewind(tab, "Cozy", count: 4)
+  expect tab.is_visible("Mended, at a price")
+  tab.close()
+
+  later = open_tab("/")
+  expect later.attribute(css("#evening-monday"), "aria-label") == "Monday, 3 of 3 stars"
+  expect later.count(css("#evening-monday .earned")) == 3 and later.count(css("nav .earned")) == 3
+  expect later.attribute(css("#evening-tuesday"), "aria-current") == "true"
+}
+
+test "the game goes on when what's saved is damaged" {
+  tab = open_room(:monday, 1)
+  tab.store(:local, "progress", "a small dragon")
+  tab.reload()
+  rewind(tab, "Cozy")
+  expect tab.count(css("nav .earned")) == 3
+}

@@ -18,6 +18,7 @@ nav button {
   line-height: 1.2;
 }
 
+nav small { font-size: 0.7rem; }
 nav button:hover { background: var(--panel); }
 
 nav button[aria-current="true"] {

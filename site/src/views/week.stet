@@ -3,6 +3,7 @@ import icons { Icon }
 
 import ../evenings { Evening }
 import ../game
+import ./stars { Stars }
 
 pub view Week() {
   <nav aria-label="Evenings">
@@ -10,11 +11,12 @@ pub view Week() {
       <button
         class="plain"
         id="evening-{evening.name}"
-        aria-label={evening.label}
+        aria-label="{evening.label}, {game.earned.stars(evening)} of 3 stars"
         aria-current={game.chosen.evening == evening}
         on.click={if game.chosen.evening != evening { game.open_new_room(evening) }}
       >
         {evening.label.first_bytes(3)}
+        <small><Stars count={game.earned.stars(evening)}/></small>
       </button>
     }
   </nav>

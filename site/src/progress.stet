@@ -1,0 +1,23 @@
+// The most stars earned on each evening.
+import json { Json }
+
+import ./evenings { Evening }
+
+// The keys are the evenings' names.
+pub data Progress { best: Map<Text, Int> = Map() }
+pub Progress is Json
+
+pub fn Progress.stars(self, evening: Evening) -> Int { @best.get(evening.name) else 0 }
+
+pub fn Progress.record(edit self, evening: Evening, stars: Int) {
+  claim @stars(evening) == max(old @stars(evening), stars)
+
+  // No round, however badly it goes, takes away a star.
+  claim every other: Evening { @stars(other) >= (old self).stars(other) }
+
+  if stars > @stars(evening) { @best[evening.name] = stars }
+}
+
+pub fn Progress.first_unmended(self) -> Evening {
+  Evening.all.first_where(evening => @stars(evening) == 0) else :sunday
+}

@@ -1,8 +1,11 @@
 // The Overeager Undo Spell: mend the teapot before the wizard gets home.
+import icons { Icon }
+
 import ./game
 import ./views/caption { Caption }
 import ./views/controls { HoldButton }
 import ./views/ending
+import ./views/help { Help }
 import ./views/histories { Histories }
 import ./views/ledger { Ledger }
 import ./views/stage { Stage }
@@ -10,7 +13,14 @@ import ./views/week { Briefing, Week }
 
 view Page() {
   <div class="page dark" on.keydown={controls.key_down(event)} on.keyup={controls.key_up(event)}>
-    <header><h1>"The Overeager Undo Spell"</h1><Week/></header>
+    <header>
+      <h1>"The Overeager Undo Spell"</h1>
+      <button class="ghost" aria-label="How to play" on.click={game.open_help()}>
+        <Icon name={icons.book_open}/>
+        <span class="wide-only">"How to play"</span>
+      </button>
+      <Week/>
+    </header>
     <main>
       <section class="play">
         <div class="scene">
@@ -28,5 +38,6 @@ view Page() {
       </section>
       <aside><Briefing/><Ledger/><Histories key={game.chosen}/></aside>
     </main>
+    if game.is_reading_help { <Help/> }
   </div>
 }

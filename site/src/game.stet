@@ -14,6 +14,7 @@ pub live earned = @saved.value
 
 pub var chosen = opening_choice()
 pub var current = new_round(@chosen)
+pub var is_reading_help = false
 
 // The round changes at every frame. Views that read just these parts are redrawn far less often.
 pub live room = @current.room
@@ -59,8 +60,15 @@ pub fn press() {
 
 pub fn release() { @current.release() }
 
+pub fn open_help() {
+  release()
+  @is_reading_help = true
+}
+
+pub fn close_help() { @is_reading_help = false }
+
 task swing {
-  run while @phase != :over
+  run while @phase != :over and not @is_reading_help
 
   var last_frame = (await Window.next_frame()).to_int_clamped()
   loop {

@@ -33,6 +33,7 @@ pub fn key_down(event: KeyEvent) {
 }
 
 pub fn key_up(event: KeyEvent) {
+  if game.is_reading_help { return }
   if event.key == " " { event.prevent_default() }
   if event.key is " " | "Enter" { game.release() }
 }

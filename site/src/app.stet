@@ -2,6 +2,7 @@
 import icons { Icon }
 
 import ./game
+import ./sound
 import ./views/caption { Caption }
 import ./views/controls { HoldButton }
 import ./views/ending
@@ -18,6 +19,13 @@ view Page() {
       <button class="ghost" aria-label="How to play" on.click={game.open_help()}>
         <Icon name={icons.book_open}/>
         <span class="wide-only">"How to play"</span>
+      </button>
+      <button
+        class="ghost icon"
+        aria-label={if sound.is_muted { "Unmute" } else { "Mute" }}
+        on.click={sound.toggle()}
+      >
+        <Icon name={if sound.is_muted { icons.volume_x } else { icons.volume_2 }}/>
       </button>
       <Week/>
     </header>

@@ -71,3 +71,20 @@ fn bead_position(tab: BrowserTab, id: Int) -> Text {
   transform = tab.attribute(css("#bead-{id}"), "transform") else panic("every bead has a place")
   transform.replace("translate(", "").replace(")", "")
 }
+
+test "what's mended or lost is announced over the thing that it happened to" {
+  tab = open_room(:monday, 1)
+  rewind(tab, "Supper")
+  expect tab.attribute(css(".notice"), "transform")
+    == tab.attribute(css("#shelf-supper"), "transform")
+  rewind(tab, "Knitting")
+  expect tab.texts(css(".notice text")) == ["Un-tangled!", "Lost", "the knitting!"]
+}
+
+test "muting lasts through a reload" {
+  tab = open_room(:monday, 1)
+  tab.click("Mute")
+  tab.reload()
+  tab.click("Unmute")
+  expect tab.is_visible("Mute")
+}

@@ -5,6 +5,7 @@ import storage
 import ./choice { Choice, rooms_per_evening }
 import ./dealer
 import ./evenings { Evening }
+import ./forecast
 import ./inspection
 import ./progress { Progress }
 import ./round { Round }
@@ -23,6 +24,8 @@ pub live rewound = @current.rewound
 pub live phase = @current.phase
 pub live target = @current.target()
 pub live is_held = @current.is_held()
+
+pub live last_rewind = forecast.last_rewind(@room.start, @rewound)
 
 fn opening_choice() -> Choice {
   usual = any_room(@earned.first_unmended())

@@ -5,13 +5,11 @@ import ../game
 import ../inspection
 
 pub view Caption() {
-  live last = forecast.last_rewind(game.room.start, game.rewound)
-
   <div class="caption" role="status">
     if inspection.event_id is some(id) {
       <Heading id={id}/>
       <Forecast id={id}/>
-    } else if @last is some(last) {
+    } else if game.last_rewind is some(last) {
       <Heading id={last.undone[0]}/>
       <p class.costly={not last.treasures.is_empty()}>"That undid {last.summary()}."</p>
     } else {

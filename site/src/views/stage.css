@@ -30,3 +30,23 @@ text {
 .targeted .halo { opacity: 1; }
 .targeted .plaque { fill: var(--spell); }
 .targeted text { fill: var(--ink); }
+
+.notice text {
+  font-size: 25px;
+  font-style: italic;
+  stroke: var(--ink);
+  stroke-width: 7;
+  stroke-linejoin: round;
+  paint-order: stroke;
+  opacity: 0;
+  pointer-events: none;
+  animation: float 2s ease-out;
+}
+
+.notice .mended { fill: var(--spell); }
+.notice .lost { fill: var(--precious); }
+
+@keyframes float {
+  8%, 75% { opacity: 1; }
+  100% { translate: 0 -48px; }
+}

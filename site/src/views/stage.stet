@@ -23,6 +23,7 @@ pub view Stage() {
     for place, thing in game.room.things key thing { <Shelf thing={thing} place={place}/> }
     <Web/>
     <Apprentice/>
+    for id in game.timeline.undone { <Notice id={id}/> }
   </svg>
 }
 
@@ -44,5 +45,20 @@ view Shelf(thing: Thing, place: Int) {
     <g transform="translate(0 46) scale(1.08)">
       <Figure thing={thing} state={Condition.of(game.timeline, thing)}/>
     </g>
+  </g>
+}
+
+// Floats up from a thing when one of its accidents or precious events comes undone.
+view Notice(id: Int) {
+  told = game.room.start.events[id]
+  place = game.room.things.find(told.thing) else return
+
+  <g class="notice" transform="translate({layout.thing_at(place, game.room.things.size).text()})">
+    if told.treasure is some(name) {
+      <text class="lost" y="14">"Lost"</text>
+      <text class="lost" y="38">"{name}!"</text>
+    } else if told.kind is :accident(harm) {
+      <text class="mended" y="-14">"Un-{harm.name}!"</text>
+    }
   </g>
 }

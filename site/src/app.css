@@ -50,3 +50,38 @@ aside {
   position: relative;
   container-type: inline-size;
 }
+
+/* In one column, the lesson comes first, and the button is under the picture and near the thumb. */
+@media (max-width: 56rem) {
+  .page {
+    max-width: calc(var(--stage-width) + 1rem);
+    padding-inline: 0.5rem;
+  }
+
+  header {
+    column-gap: 0;
+    padding-block: 0.4rem;
+  }
+
+  h1 { font-size: clamp(1rem, 5.2vw, 1.65rem); }
+  header :global(nav) { flex-basis: 100%; }
+
+  main {
+    grid-template-columns: minmax(0, 1fr);
+    gap: 0.5rem;
+  }
+
+  aside { display: contents; }
+  aside :global(.briefing) { order: -1; }
+}
+
+@media (max-width: 34rem) {
+  .scene { margin-inline: -0.5rem; }
+
+  .console {
+    flex-direction: column;
+    align-items: stretch;
+    min-height: 10rem;
+    padding-top: 0.6rem;
+  }
+}

@@ -7,6 +7,7 @@
 }
 
 h2 { outline: none; }
+p { color: inherit; }
 
 ul {
   padding: 0;

@@ -50,3 +50,10 @@ text {
   8%, 75% { opacity: 1; }
   100% { translate: 0 -48px; }
 }
+
+@media (max-width: 34rem) {
+  .stage { border-radius: 0; }
+  .plaque { scale: 1.28 1.04; }
+  text { font-size: 23px; }
+  .shelf text { translate: 0 4px; }
+}

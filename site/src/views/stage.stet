@@ -30,8 +30,10 @@ pub view Stage() {
 view Shelf(thing: Thing, place: Int) {
   live middle = layout.thing_at(place, game.room.things.size)
 
+  // A click is only a short cut to the thing's tab, which the keyboard can reach.
   <g
     class="shelf"
+    role="presentation"
     id="shelf-{thing.name}"
     class.targeted={game.target == thing and game.phase != :over}
     transform="translate({@middle.text()})"

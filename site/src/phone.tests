@@ -1,0 +1,36 @@
+import test_tabs { css, wait }
+
+import ./player { open_room, undone_count }
+
+with test_tabs
+
+test "the fullest room fits a phone, with the button and the wizard's road on the first screen" {
+  set_time_limit(120s)
+  tab = open_room(:sunday, 1)
+  tab.resize(360, 760)
+  expect not tab.overflows_horizontally(css("html"))
+  road = tab.bounding_box(css(".road"))
+  expect tab.bounding_box("Hold to rewind").y < road.y and road.y + road.height <= 760.0
+}
+
+test "a touch that's interrupted lets go of the spell" {
+  set_time_limit(120s)
+  tab = open_room(:monday, 1)
+  tab.resize(390, 800)
+  tab.finger_down("Hold to rewind", 100, 20)
+  wait(700ms)
+  tab.cancel_touch()
+  wait(1s)
+  expect undone_count(tab) == 1 and tab.attribute("Hold to rewind", "aria-pressed") == "false"
+}
+
+test "a tapped bead's forecast stays until the next spell" {
+  set_time_limit(120s)
+  tab = open_room(:monday, 1)
+  tab.resize(390, 800)
+  tab.tap(css("#bead-14"))
+  forecast = "1 rewind would undo 3 events, mending 2 accidents and losing nothing precious."
+  expect tab.is_visible(forecast)
+  tab.tap("Hold to rewind")
+  expect not tab.is_visible(forecast)
+}

@@ -81,10 +81,30 @@ test "what's mended or lost is announced over the thing that it happened to" {
   expect tab.texts(css(".notice text")) == ["Un-tangled!", "Lost", "the knitting!"]
 }
 
-test "muting lasts through a reload" {
+test "muting lasts through a reload, and a round can be played with the sound on" {
+  set_time_limit(120s)
   tab = open_room(:monday, 1)
+  tab.click("Unmute")
+  rewind(tab, "Cozy", count: 4)
+  expect tab.is_visible("Mended, at a price")
+
   tab.click("Mute")
   tab.reload()
   tab.click("Unmute")
   expect tab.is_visible("Mute")
+}
+
+test "leaving the tab lets go of the spell" {
+  tab = open_room(:monday, 1)
+  tab.key_down("space")
+  expect tab.attribute("Hold to rewind", "aria-pressed") == "true"
+  tab.hide()
+  tab.show()
+  wait(2s)
+  expect undone_count(tab) == 0
+}
+
+test "clicking about at random breaks nothing" {
+  set_time_limit(120s)
+  open_room(:wednesday, 1).run_random_steps(40)
 }

@@ -3,9 +3,11 @@ import test_tabs { BrowserTab, css, open_tab, wait }
 
 import ./evenings { Evening }
 
+// Sound would move each test to Chromium, which is much slower, so the room opens muted.
 pub fn open_room(evening: Evening, number: Int) -> BrowserTab {
   tab = open_tab("/?evening={evening.name}&room={number}")
   tab.set_frame_rate(20)
+  tab.store(:local, "is_muted", "true")
   tab
 }
 

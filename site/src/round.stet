@@ -68,6 +68,7 @@ pub fn Round.advance(edit self, ms: Int) {
   // Only a held wand rewinds, and then just the thing that it points at, by one event.
   claim identical(@timeline, old @timeline)
     or (old @is_held() and identical(@timeline, (old @timeline).after([@target()])))
+  claim identical(@timeline, old @timeline) or @rewound == old @rewound + [@target()]
   claim if old @phase == :over { identical(self, old self) }
 
   if @phase == :over { return }

@@ -60,6 +60,11 @@ pub fn Timeline.rewind(edit self, thing: Thing) {
     }
   }
 
+  // The spell never reaches back past the event that it struck, and that event does go.
+  claim if old @latest(thing) is some(root) {
+    @undone.has(root) and (every id in 0..root { @undone.has(id) == (old @undone).has(id) })
+  }
+
   // The record is only ever added to, so it can't hide an event that was undone twice.
   claim @undone.size >= old @undone.size and @undone[..old @undone.size] == old @undone
 
@@ -71,6 +76,8 @@ pub fn Timeline.rewind(edit self, thing: Thing) {
 
 // How things would be after rewinding each of these in turn.
 pub fn Timeline.after(self, rewinds: [Thing]) -> Timeline {
+  claim identical(result.events, @events)
+
   var later = self
   for thing in rewinds { later.rewind(thing) }
   later

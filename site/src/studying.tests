@@ -1,4 +1,4 @@
-import test_tabs { css, role }
+import test_tabs { css, role, wait }
 
 import ./player { await_wand, open_room, rewind, undone_count }
 
@@ -61,4 +61,33 @@ test "an event that's being looked at isn't carried into a smaller room" {
   tab.press_in(css("#evening-monday"), "enter")
   expect tab.is_visible("The wizard's teapot is in pieces, and he's due home.")
   expect undone_count(tab) == 0
+}
+
+test "each bead has the shape of its sort" {
+  tab = open_room(:monday, 1)
+  expect ["making", "mischief", "accident", "precious"].map(sort => tab.count(css(".bead .{sort}")))
+    == [10, 1, 2, 4]
+  expect tab.count(css("#bead-1 .precious, #bead-14 .mischief, #bead-15 .accident")) == 3
+}
+
+test "the beam is drawn toward the thing that would be rewound" {
+  tab = open_room(:monday, 1)
+  wait(3s)
+
+  // The supper is the fourth of five things, which stand 31 degrees apart.
+  expect tab.texts(css(".targeted")) == ["Supper"]
+  transform = tab.attribute(css(".beam"), "transform") else ""
+  degrees = transform.replace("translate(500.0 590.0) rotate(", "").replace(")", "").to_float()
+  expect degrees is some(drawn) and drawn.is_near(31.0, 2.0)
+}
+
+test "the ring is half closed halfway to the first rewind" {
+  tab = open_room(:monday, 1)
+  wait(100ms)
+  expect tab.attribute(css(".filled"), "stroke-dasharray") == "0.00 1"
+  tab.key_down("space")
+  wait(250ms)
+  expect tab.attribute(css(".filled"), "stroke-dasharray") == "0.48 1"
+  expect tab.attribute(css(".charge"), "transform")
+    == "{tab.attribute(css(".bead.doomed"), "transform") else ""} rotate(-90) scale(1 -1)"
 }

@@ -8,7 +8,8 @@ const wanted_clearance = 27.0
 const samples = 32
 
 // Threads keep clear of the apprentice as they do of beads.
-const apprentice: List<Point> = [0.0, 40.0, 80.0, 120.0].map(y => layout.hand + Point { x: 0.0, y })
+const apprentice: List<Point> =
+  List.filled_by(14, n => layout.hand + Point { x: 0.0, y: 10.0 * F64(n) })
 
 // A quadratic curve between the beads of two events.
 pub data Thread { cause: Int, effect: Int, from: Point, control: Point, to: Point }

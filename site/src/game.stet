@@ -42,11 +42,13 @@ fn new_round(wanted: Choice) -> Round {
 
 pub fn open_new_room(evening: Evening) {
   @chosen = any_room(evening)
-  start_over()
+  begin(new_round(@chosen))
 }
 
-pub fn start_over() {
-  @current = new_round(@chosen)
+pub fn start_over() { begin(Round(@room, @chosen.evening.ms_per_place())) }
+
+fn begin(take fresh: Round) {
+  @current = fresh
   inspection.look_at_thing(:teapot)
 }
 

@@ -1,8 +1,51 @@
+import codec
+import sha256 { Sha256 }
+
 import ./events
 
 test "a room's number decides it" {
   expect deal(:friday, 7) == deal(:friday, 7)
   expect deal(:friday, 7) != deal(:friday, 8)
+}
+
+// All that makes a room the puzzle that it is. The wording is left out, so that it can be polished.
+fn outline(room: Room) -> List<Text> {
+  past = room.start.events.map(event => {
+    kind = match event.kind {
+      :making => "making"
+      :mischief => "mischief"
+      :accident(harm) => harm.name
+      :keepsake => "keepsake"
+    }
+
+    causes = event.causes.map(id => " <{id}").join("")
+    "{event.thing.name} {kind}{if event.is_precious() { "*" } else { "" }}{causes}"
+  })
+
+  [room.things, room.plan].map(row => row.map(thing => thing.name).join(" ")) + past
+}
+
+// A digest of `count` rooms, numbered from `first`. slow/every_room.sh calls this too.
+fn fingerprint(evening: Evening, first: Int, count: Int) -> Text {
+  var hash = Sha256()
+  for number in first..first + count { hash.add("{outline(deal(evening, number)).join(";")}\n") }
+  codec.hex(hash.digest()[..6])
+}
+
+// People have sent each other these addresses. If this fails, their links now open other rooms, so
+// mend the dealer and not the fingerprints.
+test "the first and last twenty rooms of each evening are the ones that were first published" {
+  (evening, first, last) = each(
+    (Evening.monday, "9a0629846aba", "f032efb38845"),
+    (Evening.tuesday, "958e776360a5", "d1b7ddbe5d1a"),
+    (Evening.wednesday, "5e4a6fe66c2f", "eef1dd2e334f"),
+    (Evening.thursday, "1bfc030dad9c", "b550bea9b592"),
+    (Evening.friday, "8579e6948fea", "918840d524c1"),
+    (Evening.saturday, "7294d1e55922", "25496358740c"),
+    (Evening.sunday, "0ff1d5314f3e", "0f0983d42224"),
+  )
+  expect fingerprint(evening, 1, 20) == first
+  expect fingerprint(evening, 9980, 20) == last
 }
 
 test "on Monday the cozy snags the pot, and its wool is behind the laces, the knitting and the supper" (

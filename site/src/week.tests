@@ -1,6 +1,9 @@
 import test_tabs { css, open_tab }
 
+import ./dealer
+import ./evenings { Evening }
 import ./player { open_room, rewind, undone_count }
+import ./threads
 
 with test_tabs
 
@@ -12,6 +15,20 @@ test "a room's address gives a friend the same room" {
   friend = open_tab(tab.address(), browser: "phone")
   expect friend.texts(css(".room")) == tab.texts(css(".room"))
   expect friend.texts(css(".shelf")) == tab.texts(css(".shelf"))
+}
+
+// dealer.tests pins the rooms as native code deals them, but the page runs as JavaScript.
+test "the page opens the very room that the dealer has for its address" {
+  evening = each(Evening.all)
+  room = dealer.deal(evening, 9999)
+  tab = open_room(evening, 9999)
+  expect tab.texts(css(".room")) == ["{evening.label}, room 9999"]
+  expect tab.texts(css(".shelf")) == room.things.map(thing => Text(thing.label))
+  expect tab.count(css(".bead")) == room.start.events.size
+
+  strands = threads.threads_of(room).map(thread => "#thread-{thread.cause}-{thread.effect}")
+  expect tab.count(css(strands.join(", "))) == strands.size
+  expect tab.count(css(".thread")) == strands.size
 }
 
 test "an address that makes no sense opens one of Monday's rooms" {

@@ -51,6 +51,10 @@ pub spec fn stems_from(events: [Event], id: Int, root: Int) -> Bool {
 // one pass finds them all.
 pub fn fallout(events: [Event], root: Int) -> List<Int> {
   claim every id: Int { result.has(id) == stems_from(events, id, root) }
+  claim result == range_list(0, events.size).filter(id => stems_from(events, id, root))
+  claim every later in 0..result.size {
+    every earlier in 0..later { result[earlier] < result[later] }
+  }
 
   var found = List<Int>()
   for id, event in events {

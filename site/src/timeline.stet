@@ -1,6 +1,7 @@
 // The undo spell itself. No other file can change which events are undone.
 import ./events { Event, causes_come_first, fallout, stems_from }
 import ./things { Thing }
+import ./undoing { newest_standing, undone_after, undone_after_one }
 
 // `undone` gets an entry each time that an event is undone.
 pub type Timeline { pub readonly events: List<Event>, pub readonly undone: List<Int> }
@@ -33,6 +34,7 @@ pub fn Timeline.stands(self, id: Int) -> Bool { not @undone.has(id) }
 
 // The newest event of this thing's that still stands, which is the next that the wand would undo.
 pub fn Timeline.latest(self, thing: Thing) -> Int? {
+  claim result == newest_standing(@events, @undone, thing)
   claim if result is some(id) {
     0 <= id < @events.size and @events[id].thing == thing and @stands(id)
   }
@@ -51,6 +53,7 @@ pub fn Timeline.latest(self, thing: Thing) -> Int? {
 // Rewinds a thing by one event.
 pub fn Timeline.rewind(edit self, thing: Thing) {
   claim identical(@events, old @events)
+  claim @undone == undone_after_one(@events, old @undone, thing)
   claim if old @latest(thing) is none { identical(self, old self) }
 
   // Undoing an event also undoes everything that depended on it, and nothing else.
@@ -69,14 +72,31 @@ pub fn Timeline.rewind(edit self, thing: Thing) {
   claim @undone.size >= old @undone.size and @undone[..old @undone.size] == old @undone
 
   root = @latest(thing) else return
-  for id in fallout(@events, root) {
+  doomed = fallout(@events, root)
+  for at, id in doomed {
+    invariant @undone == old @undone + doomed[..at].filter(other => not (old @undone).has(other))
+    invariant every other: Int {
+      @undone.has(other) == ((old @undone).has(other) or doomed[..at].has(other))
+    }
+
     if not @undone.has(id) { @undone.push(id) }
   }
 }
 
 // How things would be after rewinding each of these in turn.
 pub fn Timeline.after(self, rewinds: [Thing]) -> Timeline {
+  claim never panics
+  claim terminates
   claim identical(result.events, @events)
+  claim result.undone == undone_after(@events, @undone, rewinds)
+
+  // Nothing comes back, and nothing goes unless it stems from an event of a thing that was rewound.
+  claim @undone.is_prefix_of(result.undone)
+  claim every id in result.undone {
+    @undone.has(id) or any root in 0..@events.size {
+      rewinds.has(@events[root].thing) and stems_from(@events, id, root)
+    }
+  }
 
   var later = self
   for thing in rewinds { later.rewind(thing) }

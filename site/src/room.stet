@@ -1,6 +1,8 @@
 // A room that's fit to be played.
+import ./events { Event }
 import ./things { Thing }
 import ./timeline { Timeline }
+import ./verdict { has_teapot }
 
 // `things` stand from left to right, and `plan` is a way to mend the room: rewind each in turn.
 pub type Room {
@@ -9,17 +11,48 @@ pub type Room {
   pub readonly plan: List<Thing>,
 }
   claim @things.size > 0 and @start.undone.is_empty()
+  claim is_shelved(@things, @start.events) and has_stakes(@start.events)
   // Every room can be mended without touching the events marked as precious.
   claim @start.after(@plan).is_mended() and @start.after(@plan).is_unspoiled()
+  // No room is won by doing nothing, and no plan loses the round by unmaking the teapot.
+  claim @plan.size > 0 and has_teapot(@start.after(@plan))
   // The wand can point at everything that the plan names.
   claim every thing in @plan { @things.has(thing) }
 
-// This is the only way to make a Room, so the code that invents histories and plans needs no proof.
-pub fn Room.of(take things: List<Thing>, take start: Timeline, take plan: List<Thing>) -> Room? {
-  if things.is_empty() or not start.undone.is_empty() { return none }
-  if not plan.all(thing => things.has(thing)) { return none }
+// The shelves hold just the things that have a history, and each of them once.
+pub spec fn is_shelved(things: [Thing], past: [Event]) -> Bool {
+  (every event in past { things.has(event.thing) })
+    and (every thing in things {
+      any event in past { event.thing == thing }
+    })
+    and (every place, thing in things { not things[..place].has(thing) })
+}
 
+// There's a smashed teapot to mend, and something precious to spare.
+pub spec fn has_stakes(past: [Event]) -> Bool {
+  (any event in past { event.thing == :teapot and event.kind == :accident(:smashed) })
+    and (any event in past { event.treasure is not none })
+}
+
+// This is the only way to make a Room, so the code that invents histories needs no proof.
+pub fn Room.of(take things: List<Thing>, take start: Timeline, take plan: List<Thing>) -> Room? {
+  claim if result is some(room) {
+    room.things == things and identical(room.start, start) and room.plan == plan
+  }
+
+  past = start.events
+  if not past.any(event => event.thing == :teapot and event.kind == :accident(:smashed)) {
+    return none
+  }
+
+  if not past.any(event => event.is_precious()) or not start.undone.is_empty() { return none }
+  if not past.all(event => things.has(event.thing)) { return none }
+  for place, thing in things {
+    if things[..place].has(thing) or past.all(event => event.thing != thing) { return none }
+  }
+
+  if not plan.all(thing => things.has(thing)) { return none }
   end = start.after(plan)
-  if not (end.is_mended() and end.is_unspoiled()) { return none }
+  if not (end.is_mended() and end.is_unspoiled() and has_teapot(end)) { return none }
   Room { things, start, plan }
 }

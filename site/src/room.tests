@@ -1,4 +1,4 @@
-import ./samples { tea_time }
+import ./samples { dormouse, glazed, smashed, tea_time }
 
 const shelf: List<Thing> = [:teapot, :boots, :cozy]
 
@@ -10,4 +10,40 @@ test "a plan may not leave an accident, cost the shoelaces or need a thing that 
   expect Room.of(shelf, tea_time(), [:boots]) is none
   expect Room.of(shelf, tea_time(), [:cozy, :cozy, :cozy]) is none
   expect Room.of([:teapot, :boots], tea_time(), [:cozy]) is none
+}
+
+fn room_with(take past: List<Event>, plan: [Thing] = [:cozy]) -> Room? {
+  Room.of(shelf, Timeline.of(past) else panic("the causes are the sample's"), plan)
+}
+
+test "a room with no events is refused, and so is one that's been rewound already" {
+  expect room_with([], plan: []) is none
+  expect Room.of(shelf, tea_time().after([:boots]), [:cozy]) is none
+}
+
+test "it's the teapot that has to be smashed" {
+  var past = copy tea_time().events
+  expect room_with(past) is not none
+  past[smashed].kind = :accident(:sooty)
+  expect room_with(past) is none
+  past[smashed] = Event { ..past[smashed], thing: :boots, kind: :accident(:smashed) }
+  expect room_with(past) is none
+}
+
+test "a room with nothing precious is refused" {
+  expect room_with(tea_time().events.map(event => Event { ..event, treasure: none })) is none
+}
+
+test "the shelves hold each thing that has a history, once, and nothing else" {
+  expect Room.of([:teapot, :cozy], tea_time(), [:cozy]) is none
+  expect Room.of(shelf + [:boots], tea_time(), [:cozy]) is none
+  expect Room.of(shelf + [:cat], tea_time(), [:cozy]) is none
+  expect Room.of(shelf, tea_time(), [:cat, :cozy]) is none
+}
+
+test "a plan may not unmake the teapot, even if that wasn't marked as precious" {
+  var past = copy tea_time().events
+  for id in [glazed, dormouse] { past[id].treasure = none }
+  expect room_with(past, plan: [:cozy, :teapot]) is not none
+  expect room_with(past, plan: [:cozy, :teapot, :teapot]) is none
 }

@@ -11,6 +11,10 @@ pub table Verdict | stars: Int {
 
 // Whether there's still a teapot, in however many pieces.
 pub fn has_teapot(timeline: Timeline) -> Bool {
+  claim result == (every id, event in timeline.events {
+    if event.thing == :teapot and event.kind == :making { not timeline.undone.has(id) }
+  })
+
   not timeline.undone.any(
     id => timeline.events[id].thing == :teapot and timeline.events[id].kind == :making
   )
@@ -20,6 +24,7 @@ pub fn judge(timeline: Timeline, rewinds: Int, par: Int) -> Verdict {
   claim (result.stars >= 1) == (has_teapot(timeline) and timeline.is_mended())
   claim (result.stars >= 2) == (result.stars >= 1 and timeline.is_unspoiled())
   claim (result.stars == 3) == (result.stars >= 2 and rewinds <= par)
+  claim (result == :no_teapot) == not has_teapot(timeline)
 
   if not has_teapot(timeline) { return :no_teapot }
   if not timeline.is_mended() { return :caught }

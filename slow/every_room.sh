@@ -1,12 +1,12 @@
 #!/bin/sh
-# Deals every room that the page can open. Dealing tries again until a draft passes its check, so
-# this shows that it always ends. Run it from the project's top after changing a recipe.
+# Deals every room that the page can open, and compares their fingerprints with every_room.txt. That
+# shows that dealing always ends, and that each address still opens the room that it always has. Run
+# it from the project's top after changing how rooms are invented, or the version of Stet.
 set -e
 for evening in monday tuesday wednesday thursday friday saturday sunday; do
   # All 9,999 at once would take more steps than `stet eval` allows.
   for first in $(seq 1 1111 9999); do
-    stet eval --for 5m site/src/dealer.stet \
-      "List.filled_by(1111, n => deal(:$evening, $first + n)).count(room => room.plan.size > 0)" \
-      | grep '=> 1111$'
+    stet eval --for 5m site/src/dealer.stet "fingerprint(:$evening, $first, 1111)" | grep '=>'
   done
-done
+done | diff slow/every_room.txt -
+echo "All 69,993 rooms are as they were."

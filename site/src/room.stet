@@ -2,6 +2,7 @@
 import ./events { Event }
 import ./things { Thing }
 import ./timeline { Timeline }
+import ./undoing { puts_right, spares_teapot, undone_after }
 import ./verdict { has_teapot }
 
 // `things` stand from left to right, and `plan` is a way to mend the room: rewind each in turn.
@@ -13,9 +14,9 @@ pub type Room {
   claim @things.size > 0 and @start.undone.is_empty()
   claim is_shelved(@things, @start.events) and has_stakes(@start.events)
   // Every room can be mended without touching the events marked as precious.
-  claim @start.after(@plan).is_mended() and @start.after(@plan).is_unspoiled()
+  claim puts_right(@start.events, [], @plan)
   // No room is won by doing nothing, and no plan loses the round by unmaking the teapot.
-  claim @plan.size > 0 and has_teapot(@start.after(@plan))
+  claim @plan.size > 0 and spares_teapot(@start.events, undone_after(@start.events, [], @plan))
   // The wand can point at everything that the plan names.
   claim every thing in @plan { @things.has(thing) }
 

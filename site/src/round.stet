@@ -1,7 +1,9 @@
 // One attempt at a room: the wand, the button and the wizard's walk home.
+import ./events { Event }
 import ./room { Room }
 import ./things { Thing }
 import ./timeline { Timeline }
+import ./undoing { spares_precious, spares_teapot, undoes_accidents, undone_after }
 import ./verdict { Verdict, has_teapot, judge }
 import ./wand { Wand }
 
@@ -24,9 +26,24 @@ pub type Round {
   pub readonly elapsed_ms: Int = 0,
   hold: Hold? = none,
 }
+  // The timeline is just what the listed rewinds make of the room, so none goes uncounted.
+  claim identical(@timeline.events, @room.start.events)
+  claim @timeline.undone == undone_after(@room.start.events, [], @rewound)
+  // Nobody is charged for a rewind that undid nothing.
+  claim each_undid_something(@room.start.events, @rewound)
+  claim every method {
+    identical(@room, old @room) and (old @rewound).is_prefix_of(@rewound)
+  }
+
+spec fn each_undid_something(past: [Event], rewinds: [Thing]) -> Bool {
+  every at in 0..rewinds.size {
+    undone_after(past, [], rewinds[..at]).size < undone_after(past, [], rewinds[..at + 1]).size
+  }
+}
 
 pub fn Round.new(take room: Room, ms_per_place: Int) -> Round {
   claim identical(result.timeline, room.start)
+  claim identical(result.room, room) and result.rewound.is_empty()
 
   wand = Wand(room.things.size, ms_per_place)
   Round { timeline: room.start, wand, room }
@@ -46,10 +63,22 @@ pub fn Round.allowed_ms(self) -> Int { 10_000 + @room.plan.size * @wand.period_m
 
 pub fn Round.seconds_left(self) -> Int { max(@allowed_ms() - @elapsed_ms, 0).ceil_div(1000) }
 
-pub fn Round.verdict(self) -> Verdict { judge(@timeline, @rewound.size, @room.plan.size) }
+pub fn Round.verdict(self) -> Verdict {
+  spec past = @room.start.events
+  spec end = undone_after(past, [], @rewound)
+  claim (result.stars >= 1) == (spares_teapot(past, end) and undoes_accidents(past, end))
+  claim (result.stars >= 2) == (result.stars >= 1 and spares_precious(past, end))
+  claim (result.stars == 3) == (result.stars >= 2 and @rewound.size <= @room.plan.size)
+
+  // The help's answer never lets anyone down, and doing nothing never earns a star.
+  claim if @rewound == @room.plan { result == :perfect }
+  claim if @rewound.is_empty() { result == :caught }
+
+  judge(@timeline, @rewound.size, @room.plan.size)
+}
 
 pub fn Round.press(edit self) {
-  claim identical(@timeline, old @timeline)
+  claim identical(@timeline, old @timeline) and @rewound == old @rewound
 
   if @phase == :over or @is_held() { return }
   @phase = :racing
@@ -58,7 +87,7 @@ pub fn Round.press(edit self) {
 
 // A mended room only counts once the button is let go, so even the last rewind can be overdone.
 pub fn Round.release(edit self) {
-  claim identical(@timeline, old @timeline) and not @is_held()
+  claim identical(@timeline, old @timeline) and @rewound == old @rewound and not @is_held()
 
   @hold = none
   if @timeline.is_mended() or not has_teapot(@timeline) { @phase = :over }
@@ -68,7 +97,12 @@ pub fn Round.advance(edit self, ms: Int) {
   // Only a held wand rewinds, and then just the thing that it points at, by one event.
   claim identical(@timeline, old @timeline)
     or (old @is_held() and identical(@timeline, (old @timeline).after([@target()])))
-  claim identical(@timeline, old @timeline) or @rewound == old @rewound + [@target()]
+  claim if identical(@timeline, old @timeline) {
+    @rewound == old @rewound
+  } else {
+    @rewound == old @rewound + [@target()]
+  }
+
   claim if old @phase == :over { identical(self, old self) }
 
   if @phase == :over { return }

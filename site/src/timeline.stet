@@ -1,7 +1,7 @@
 // The undo spell itself. No other file can change which events are undone.
 import ./events { Event, causes_come_first, fallout, stems_from }
 import ./things { Thing }
-import ./undoing { newest_standing, undone_after, undone_after_one }
+import ./undoing { newest_standing, spares_precious, undoes_accidents, undone_after, undone_after_one }
 
 // `undone` gets an entry each time that an event is undone.
 pub type Timeline { pub readonly events: List<Event>, pub readonly undone: List<Int> }
@@ -105,9 +105,7 @@ pub fn Timeline.after(self, rewinds: [Thing]) -> Timeline {
 
 // Whether every accident has been undone.
 pub fn Timeline.is_mended(self) -> Bool {
-  claim result == (every id in 0..@events.size {
-    if @events[id].kind is :accident(_) { @undone.has(id) }
-  })
+  claim result == undoes_accidents(@events, @undone)
 
   for id, event in @events {
     if event.is_accident() and @stands(id) { return false }
@@ -118,9 +116,7 @@ pub fn Timeline.is_mended(self) -> Bool {
 
 // Whether every precious event still stands.
 pub fn Timeline.is_unspoiled(self) -> Bool {
-  claim result == (every id in 0..@events.size {
-    if @events[id].treasure is not none { not @undone.has(id) }
-  })
+  claim result == spares_precious(@events, @undone)
 
   @undone.all(id => not @events[id].is_precious())
 }

@@ -31,3 +31,23 @@ pub spec fn undone_after(events: [Event], undone: [Int], rewinds: [Thing]) -> [I
   thing = rewinds.last() else return undone
   undone_after_one(events, undone_after(events, undone, rewinds[..rewinds.size - 1]), thing)
 }
+
+pub spec fn undoes_accidents(events: [Event], undone: [Int]) -> Bool {
+  every id in 0..events.size { if events[id].kind is :accident(_) { undone.has(id) } }
+}
+
+pub spec fn spares_precious(events: [Event], undone: [Int]) -> Bool {
+  every id in 0..events.size { if events[id].treasure is not none { not undone.has(id) } }
+}
+
+pub spec fn spares_teapot(events: [Event], undone: [Int]) -> Bool {
+  every id in 0..events.size {
+    if events[id].thing == :teapot and events[id].kind == :making { not undone.has(id) }
+  }
+}
+
+// Whether these rewinds undo every accident and nothing precious.
+pub spec fn puts_right(events: [Event], undone: [Int], rewinds: [Thing]) -> Bool {
+  end = undone_after(events, undone, rewinds)
+  undoes_accidents(events, end) and spares_precious(events, end)
+}

@@ -1,5 +1,6 @@
 // What the wizard makes of the room when he gets home.
 import ./timeline { Timeline }
+import ./undoing { spares_teapot }
 
 pub table Verdict | stars: Int {
   no_teapot       | 0
@@ -11,9 +12,7 @@ pub table Verdict | stars: Int {
 
 // Whether there's still a teapot, in however many pieces.
 pub fn has_teapot(timeline: Timeline) -> Bool {
-  claim result == (every id, event in timeline.events {
-    if event.thing == :teapot and event.kind == :making { not timeline.undone.has(id) }
-  })
+  claim result == spares_teapot(timeline.events, timeline.undone)
 
   not timeline.undone.any(
     id => timeline.events[id].thing == :teapot and timeline.events[id].kind == :making

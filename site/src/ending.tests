@@ -45,6 +45,21 @@ test "unmaking the teapot is no way to mend it" {
   expect undone_count(tab) == 0 and tab.is_visible("Monday, room 1")
 }
 
+test "the wizard accepts a mended room while the button is still held, and its stars are saved" {
+  tab = open_room(:monday, 1)
+
+  // He takes two whole swings, so the wand will be back on the cozy when he arrives.
+  wait(4500ms)
+  tab.press("space")
+  wait(19_200ms)
+  tab.key_down("space")
+  wait(700ms)
+  expect undone_count(tab) == 3 and tab.attribute("Hold to rewind", "aria-pressed") == "true"
+  wait(3s)
+  expect result_of(tab).starts_with("3 of 3 stars.") and undone_count(tab) == 3
+  expect tab.attribute(css("#evening-monday"), "aria-label") == "Monday, 3 of 3 stars"
+}
+
 test "a key that's still down when time runs out doesn't dismiss the verdict" {
   key = each("space", "enter")
   tab = open_room(:monday, 1)

@@ -34,6 +34,29 @@ pub type Round {
   claim every method {
     identical(@room, old @room) and (old @rewound).is_prefix_of(@rewound)
   }
+  // The wand's swing spans every shelf. Its pace never changes, so nor does the time allowed.
+  claim @wand.places == @room.things.size
+  claim every method { @wand.ms_per_place == old @wand.ms_per_place }
+  // The wizard waits for the first press, and nothing else starts him off.
+  claim if @phase == :studying { @elapsed_ms == 0 and @rewound.is_empty() and @hold is none }
+  claim every method except [press] { (@phase == :studying) == (old @phase == :studying) }
+  // A round is over just when time is up, or the button is let go with nothing left to play for.
+  claim (@phase == :over)
+    == (@elapsed_ms >= walk_ms(@room, @wand) or (@hold is none and is_settled(@timeline)))
+  claim if @phase == :over { @hold is none }
+  // Nothing changes after that, so a verdict is never taken back.
+  claim every method {
+    if old @phase == :over { identical(self, old self) }
+  }
+
+spec fn walk_ms(room: Room, wand: Wand) -> Int {
+  10_000 + room.plan.size * (2 * wand.places * wand.ms_per_place)
+}
+
+spec fn is_settled(timeline: Timeline) -> Bool {
+  undoes_accidents(timeline.events, timeline.undone)
+    or not spares_teapot(timeline.events, timeline.undone)
+}
 
 spec fn each_undid_something(past: [Event], rewinds: [Thing]) -> Bool {
   every at in 0..rewinds.size {
@@ -42,7 +65,8 @@ spec fn each_undid_something(past: [Event], rewinds: [Thing]) -> Bool {
 }
 
 pub fn Round.new(take room: Room, ms_per_place: Int) -> Round {
-  claim identical(result.timeline, room.start)
+  require ms_per_place >= 1
+  claim identical(result.timeline, room.start) and result.phase == :studying
   claim identical(result.room, room) and result.rewound.is_empty()
 
   wand = Wand(room.things.size, ms_per_place)
@@ -61,7 +85,13 @@ pub fn Round.charge(self) -> F64 {
 // There's time to wait a whole swing for each step of the room's plan, and ten seconds more.
 pub fn Round.allowed_ms(self) -> Int { 10_000 + @room.plan.size * @wand.period_ms() }
 
-pub fn Round.seconds_left(self) -> Int { max(@allowed_ms() - @elapsed_ms, 0).ceil_div(1000) }
+pub fn Round.seconds_left(self) -> Int {
+  // Nobody is caught while the clock still shows some time, and play never goes on once it doesn't.
+  claim if @phase == :over and not is_settled(@timeline) { result == 0 }
+  claim if @phase != :over { result >= 1 }
+
+  max(@allowed_ms() - @elapsed_ms, 0).ceil_div(1000)
+}
 
 pub fn Round.verdict(self) -> Verdict {
   spec past = @room.start.events
@@ -79,6 +109,8 @@ pub fn Round.verdict(self) -> Verdict {
 
 pub fn Round.press(edit self) {
   claim identical(@timeline, old @timeline) and @rewound == old @rewound
+  claim @elapsed_ms == old @elapsed_ms
+  claim if old @phase != :over { @phase == :racing and @hold is not none }
 
   if @phase == :over or @is_held() { return }
   @phase = :racing
@@ -88,6 +120,7 @@ pub fn Round.press(edit self) {
 // A mended room only counts once the button is let go, so even the last rewind can be overdone.
 pub fn Round.release(edit self) {
   claim identical(@timeline, old @timeline) and @rewound == old @rewound and not @is_held()
+  claim @elapsed_ms == old @elapsed_ms
 
   @hold = none
   if @timeline.is_mended() or not has_teapot(@timeline) { @phase = :over }
@@ -104,14 +137,16 @@ pub fn Round.advance(edit self, ms: Int) {
   }
 
   claim if old @phase == :over { identical(self, old self) }
+  claim if old @phase == :racing { @elapsed_ms == old @elapsed_ms + ms }
 
   if @phase == :over { return }
   place_before = @wand.place()
   @wand.swing(ms, @is_held())
   @charge_spell(ms, @wand.place() != place_before)
 
+  deadline = @allowed_ms()
   if @phase == :racing { @elapsed_ms += ms }
-  if @elapsed_ms >= @allowed_ms() {
+  if @elapsed_ms >= deadline {
     @hold = none
     @phase = :over
   }

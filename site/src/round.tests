@@ -75,6 +75,42 @@ test "the wizard's arrival ends a hold, and a thing with no history left costs n
   expect round.rewound == [:cozy, :cozy, :cozy, :teapot, :teapot]
 }
 
+test "letting go without having pressed doesn't start the wizard" {
+  var round = tea_round()
+  round.release()
+  round.wait(60_000)
+  expect round.phase == :studying
+}
+
+// The wand reaches the cozy with a second to go, and is still on it when the wizard walks in.
+fn hold_for_last(ms: Int) -> Round {
+  var round = tea_round()
+  round.wait(1500)
+  round.press()
+  round.release()
+  round.wait(16_000 - ms)
+  expect round.target() == :cozy
+  round.press()
+  round.wait(ms - 20)
+  expect round.phase == :racing and round.is_held()
+  round.wait(20)
+  expect round.phase == :over and not round.is_held()
+  round
+}
+
+test "a room that's mended when the wizard arrives counts, though the button is still held" {
+  var round = hold_for_last(800)
+  expect round.verdict() == :perfect
+  round.wait(5000)
+  round.release()
+  expect round.verdict() == :perfect and round.rewound == [:cozy]
+}
+
+test "a rewind on the very last frame counts, and one that's a frame short doesn't" {
+  expect hold_for_last(520).verdict() == :perfect
+  expect hold_for_last(500).verdict() == :caught
+}
+
 // Waits for the wand to arrive, and is a fifth of a second late both to press and to let go.
 fn Round.rewind_by_hand(edit self, thing: Thing) {
   while @target() == thing and @phase != :over { @advance(20) }

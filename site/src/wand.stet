@@ -4,12 +4,12 @@
 // The spell drags at the wand, which leaves time to rewind a thing more than once.
 const pace_while_held = 0.35
 
-pub type Wand { places: Int, ms_per_place: Int, distance: F64 }
-  claim @places >= 1
+pub type Wand { pub readonly places: Int, pub readonly ms_per_place: Int, distance: F64 }
+  claim @places >= 1 and @ms_per_place >= 1
 
 // It starts in the middle of the first place, heading right.
 pub fn Wand.new(places: Int, ms_per_place: Int) -> Wand {
-  require places >= 1
+  require places >= 1 and ms_per_place >= 1
 
   Wand { places, ms_per_place, distance: 0.5 }
 }

@@ -110,7 +110,9 @@ pub fn Round.verdict(self) -> Verdict {
 pub fn Round.press(edit self) {
   claim identical(@timeline, old @timeline) and @rewound == old @rewound
   claim @elapsed_ms == old @elapsed_ms
-  claim if old @phase != :over { @phase == :racing and @hold is not none }
+  claim if old @phase != :over {
+    @phase == :racing and @hold == (old @hold else Hold { charge_ms: 0, rewinds: 0 })
+  }
 
   if @phase == :over or @is_held() { return }
   @phase = :racing
@@ -119,17 +121,22 @@ pub fn Round.press(edit self) {
 
 // A mended room only counts once the button is let go, so even the last rewind can be overdone.
 pub fn Round.release(edit self) {
-  claim identical(@timeline, old @timeline) and @rewound == old @rewound and not @is_held()
+  claim identical(@timeline, old @timeline) and @rewound == old @rewound and @hold is none
   claim @elapsed_ms == old @elapsed_ms
 
   @hold = none
   if @timeline.is_mended() or not has_teapot(@timeline) { @phase = :over }
 }
 
+// Whether the wand has stayed on one thing, which had some history left to rewind.
+spec fn has_dwelt(before: Round, now: Round) -> Bool {
+  now.wand.place() == before.wand.place() and before.timeline.latest(now.target()) is not none
+}
+
 pub fn Round.advance(edit self, ms: Int) {
   // Only a held wand rewinds, and then just the thing that it points at, by one event.
   claim identical(@timeline, old @timeline)
-    or (old @is_held() and identical(@timeline, (old @timeline).after([@target()])))
+    or (old @hold is not none and identical(@timeline, (old @timeline).after([@target()])))
   claim if identical(@timeline, old @timeline) {
     @rewound == old @rewound
   } else {
@@ -138,6 +145,27 @@ pub fn Round.advance(edit self, ms: Int) {
 
   claim if old @phase == :over { identical(self, old self) }
   claim if old @phase == :racing { @elapsed_ms == old @elapsed_ms + ms }
+
+  // Time alone never presses the button, and only the wizard's arrival lets go of it.
+  claim (@hold is not none) == (old @hold is not none and @phase != :over)
+
+  // The charge is the time spent on this one event. The first of a hold goes after 520 ms, and each
+  // later one 80 ms sooner, down to 240.
+  claim if old @hold is some(before) {
+    (@rewound != old @rewound)
+      == (has_dwelt(old self, self)
+        and before.charge_ms + ms >= max(520 - 80 * before.rewinds, 240))
+  }
+
+  claim if old @hold is some(before) and @hold is some(now) {
+    now.charge_ms
+        == (if has_dwelt(old self, self) and @rewound == old @rewound {
+          before.charge_ms + ms
+        } else {
+          0
+        })
+      and now.rewinds == before.rewinds + @rewound.size - old @rewound.size
+  }
 
   if @phase == :over { return }
   place_before = @wand.place()

@@ -133,3 +133,21 @@ test "someone with ordinary reflexes can follow a room's plan before the wizard 
     expect round.verdict() == :perfect
   }
 }
+
+// An evening's rooms all have the same number of shelves, pace and par, so any one of them will do.
+test "wherever the wand is, one rewind of any thing fits in a step's share of the time" {
+  evening = each(Evening.all)
+  room = dealer.deal(evening, 1)
+  var idle = Round(room, evening.ms_per_place())
+  for _ in 0..idle.wand.period_ms() by 200 {
+    idle.wait(200)
+    for thing in room.things {
+      var round = copy idle
+      round.press()
+      round.release()
+      round.rewind_by_hand(thing)
+      expect round.rewound == [thing]
+      expect round.elapsed_ms * room.plan.size < round.allowed_ms()
+    }
+  }
+}

@@ -13,6 +13,13 @@ const tea_things: List<Thing> = [:teapot, :cozy]
 
 // The same evening and number always give the same room.
 pub fn deal(evening: Evening, number: Int) -> Room {
+  claim result.plan.size == evenings.recipe_for(evening).par
+
+  // When the game says that it can't be done in fewer, that's true.
+  claim every other: List<Thing> {
+    if solver.solves(result.start, result.things, other) { other.size >= result.plan.size }
+  }
+
   var rng = random.stream(number, Int(evening))
   loop {
     if draft(evening, edit rng) is some(room) { return room }

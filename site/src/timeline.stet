@@ -1,7 +1,9 @@
 // The undo spell itself. No other file can change which events are undone.
 import ./events { Event, causes_come_first, fallout, stems_from }
 import ./things { Thing }
-import ./undoing { newest_standing, spares_precious, undoes_accidents, undone_after, undone_after_one }
+import ./undoing {
+  newest_standing, spares_precious, undoes_accidents, undone_after, undone_after_one,
+}
 
 // `undone` gets an entry each time that an event is undone.
 pub type Timeline { pub readonly events: List<Event>, pub readonly undone: List<Int> }

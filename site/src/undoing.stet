@@ -33,11 +33,15 @@ pub spec fn undone_after(events: [Event], undone: [Int], rewinds: [Thing]) -> [I
 }
 
 pub spec fn undoes_accidents(events: [Event], undone: [Int]) -> Bool {
-  every id in 0..events.size { if events[id].kind is :accident(_) { undone.has(id) } }
+  every id in 0..events.size {
+    if events[id].kind is :accident(_) { undone.has(id) }
+  }
 }
 
 pub spec fn spares_precious(events: [Event], undone: [Int]) -> Bool {
-  every id in 0..events.size { if events[id].treasure is not none { not undone.has(id) } }
+  every id in 0..events.size {
+    if events[id].treasure is not none { not undone.has(id) }
+  }
 }
 
 pub spec fn spares_teapot(events: [Event], undone: [Int]) -> Bool {

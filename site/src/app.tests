@@ -39,6 +39,22 @@ test "Enter holds the button while it has the focus" {
   expect undone_count(tab) == 1
 }
 
+test "a key that's still down from the last round doesn't cast in this one, or start the wizard" {
+  key = each("space", "enter")
+  tab = open_room(:monday, 1)
+  tab.focus("Hold to rewind")
+  tab.key_down(key)
+  tab.click("Restart")
+  tab.focus("Hold to rewind")
+  tab.key_repeat(key)
+  wait(1s)
+  expect undone_count(tab) == 0 and tab.is_visible("The wizard is 20 s away")
+
+  tab.key_up(key)
+  tab.key_down(key)
+  expect tab.attribute("Hold to rewind", "aria-pressed") == "true"
+}
+
 test "the teapot is drawn in pieces until its accident is undone" {
   tab = open_room(:monday, 1)
   expect tab.count(css("#shelf-teapot .smashed")) == 1

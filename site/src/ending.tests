@@ -68,8 +68,12 @@ test "a key that's still down when time runs out doesn't dismiss the verdict" {
   tab.focus("Hold to rewind")
   tab.key_down(key)
   wait(1s)
+  expect tab.is_focused("Try again")
   tab.key_repeat(key)
   tab.key_up(key)
   expect result_of(tab) == "0 of 3 stars. Caught in the act. Time ran out with 1 accident left."
   expect not tab.is_visible("On to Tuesday")
+
+  tab.press("enter")
+  expect tab.is_visible("The wizard is 20 s away")
 }

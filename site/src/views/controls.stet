@@ -25,8 +25,6 @@ pub view HoldButton() {
 
 // Space casts wherever the focus is. Otherwise it would press whichever button was last clicked.
 pub fn key_down(event: KeyEvent) {
-  // If Enter is still down when the wizard arrives, it mustn't press the button that appears.
-  if event.key == "Enter" and event.repeat { event.prevent_default() }
   if event.key != " " { return }
   event.prevent_default()
   if not event.repeat { game.press() }

@@ -15,9 +15,15 @@ pub fn Progress.record(edit self, evening: Evening, stars: Int) {
   // No round, however badly it goes, takes away a star.
   claim every other: Evening { @stars(other) >= (old self).stars(other) }
 
+  // Nor does it give stars to an evening that wasn't played.
+  claim every other: Evening { other == evening or @stars(other) == (old self).stars(other) }
+
   if stars > @stars(evening) { @best[evening.name] = stars }
 }
 
 pub fn Progress.first_unmended(self) -> Evening {
+  claim @stars(result) == 0 or result == :sunday
+  claim every earlier: Evening { if Int(earlier) < Int(result) { @stars(earlier) != 0 } }
+
   Evening.all.first_where(evening => @stars(evening) == 0) else :sunday
 }

@@ -65,6 +65,19 @@ test "the best stars are kept, and the next visit opens at the first evening tha
   expect later.attribute(css("#evening-tuesday"), "aria-current") == "true"
 }
 
+test "two tabs that are open at once each save their stars, under the evening that was played" {
+  one = open_room(:monday, 1)
+  other = open_room(:tuesday, 9999)
+  rewind(one, "Teapot")
+  rewind(other, "Supper")
+  rewind(one, "Supper")
+  rewind(other, "Owl")
+  for tab in [one, other, open_tab("/")] {
+    expect Evening.all.map(evening => tab.count(css("#evening-{evening.name} .earned")))
+      == [2, 3, 0, 0, 0, 0, 0]
+  }
+}
+
 test "the game goes on when what's saved is damaged" {
   tab = open_room(:monday, 1)
   tab.store(:local, "progress", "a small dragon")

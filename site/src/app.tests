@@ -39,6 +39,17 @@ test "Enter holds the button while it has the focus" {
   expect undone_count(tab) == 1
 }
 
+test "the right mouse button doesn't cast, and other keys neither cast nor let go" {
+  tab = open_room(:monday, 1)
+  tab.right_click("Hold to rewind")
+  tab.press("a")
+  expect tab.is_visible("The wizard is 20 s away")
+
+  tab.key_down("space")
+  tab.press("a")
+  expect tab.attribute("Hold to rewind", "aria-pressed") == "true"
+}
+
 test "a key that's still down from the last round doesn't cast in this one, or start the wizard" {
   key = each("space", "enter")
   tab = open_room(:monday, 1)

@@ -51,6 +51,15 @@ test "Restart puts the same room back, and New room deals another" {
   expect undone_count(tab) == 0 and not tab.is_visible("Monday, room 1")
 }
 
+// That's ten seconds, and five swings to and fro past eight things at 550 ms each.
+test "a room has its evening's pace and time, before and after a restart" {
+  tab = open_room(:sunday, 1)
+  expect tab.is_visible("The wizard is 54 s away")
+  tab.press("space")
+  tab.click("Restart")
+  expect tab.is_visible("The wizard is 54 s away")
+}
+
 test "the best stars are kept, and the next visit opens at the first evening that isn't mended" {
   tab = open_room(:monday, 1)
   rewind(tab, "Cozy")

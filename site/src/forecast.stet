@@ -2,6 +2,7 @@
 // they can't disagree with it.
 import ./things { Thing }
 import ./timeline { Timeline }
+import ./undoing { undone_after_one }
 import ./words
 
 pub data Outcome {
@@ -12,10 +13,31 @@ pub data Outcome {
   treasures: List<Text>,
 }
 
+spec fn undone_by_holding(timeline: Timeline, thing: Thing, rewinds: Int) -> [Int] {
+  decreases rewinds
+
+  if rewinds <= 0 { return timeline.undone }
+  undone_after_one(timeline.events, undone_by_holding(timeline, thing, rewinds - 1), thing)
+}
+
 // Rewinding a thing until its event `id` is undone. Any newer events of that thing's go first.
 pub fn rewinding_to(timeline: Timeline, id: Int) -> Outcome {
+  require 0 <= id < timeline.events.size
+
+  // It foretells just what that many rewinds would undo, and the last of them is the one that's
+  // needed.
+  spec thing = timeline.events[id].thing
+  claim timeline.undone + result.undone == undone_by_holding(timeline, thing, result.rewinds)
+  claim timeline.undone.has(id) or result.undone.has(id)
+  claim result.rewinds == 0 or not undone_by_holding(timeline, thing, result.rewinds - 1).has(id)
+
   var later = timeline, rewinds = 0
   while later.stands(id) {
+    invariant identical(later.events, timeline.events)
+      and timeline.undone.is_prefix_of(later.undone)
+    invariant rewinds >= 0 and later.undone == undone_by_holding(timeline, thing, rewinds)
+    invariant rewinds == 0 or not undone_by_holding(timeline, thing, rewinds - 1).has(id)
+
     later.rewind(timeline.events[id].thing)
     rewinds += 1
   }
@@ -29,6 +51,10 @@ pub fn last_rewind(start: Timeline, rewound: [Thing]) -> Outcome? {
 }
 
 pub fn between(earlier: Timeline, later: Timeline, rewinds: Int) -> Outcome {
+  // It says that nothing precious is lost just when that's so.
+  claim result.treasures.is_empty()
+    == (every id in result.undone { later.events[id].treasure is none })
+
   undone = later.undone[earlier.undone.size..]
   Outcome {
     rewinds,

@@ -1,7 +1,9 @@
 // The Overeager Undo Spell: mend the teapot before the wizard gets home.
 import icons { Icon }
 
+import ./dealer
 import ./game
+import ./room { Room }
 import ./sound
 import ./views/caption { Caption }
 import ./views/controls { HoldButton }
@@ -11,6 +13,9 @@ import ./views/histories { Histories }
 import ./views/ledger { Ledger }
 import ./views/stage { Stage }
 import ./views/week { Briefing, Week }
+
+// Every room that's played comes from the dealer, whose par is proved to be the least.
+claim never uses Room.of except [dealer.deal]
 
 view Page() {
   <div class="page dark" on.keydown={controls.key_down(event)} on.keyup={controls.key_up(event)}>

@@ -31,6 +31,7 @@ pub type Round {
   claim @timeline.undone == undone_after(@room.start.events, [], @rewound)
   // Nobody is charged for a rewind that undid nothing.
   claim each_undid_something(@room.start.events, @rewound)
+  claim every thing in @rewound { @room.things.has(thing) }
   claim every method {
     identical(@room, old @room) and (old @rewound).is_prefix_of(@rewound)
   }

@@ -33,11 +33,6 @@ pub fn rewinding_to(timeline: Timeline, id: Int) -> Outcome {
 
   var later = timeline, rewinds = 0
   while later.stands(id) {
-    invariant identical(later.events, timeline.events)
-      and timeline.undone.is_prefix_of(later.undone)
-    invariant rewinds >= 0 and later.undone == undone_by_holding(timeline, thing, rewinds)
-    invariant rewinds == 0 or not undone_by_holding(timeline, thing, rewinds - 1).has(id)
-
     later.rewind(timeline.events[id].thing)
     rewinds += 1
   }

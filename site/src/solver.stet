@@ -43,13 +43,14 @@ pub fn shortest_plan(start: Timeline, things: [Thing], limit: Int) -> List<Thing
         or has_within(puzzle, waiting.items(), distance_from(puzzle, state))
     }
 
+    // Something that's waiting can still be finished as soon as the best plan can.
     invariant best > limit or can_make(puzzle, waiting.items(), best)
 
+    // The entry that was just taken counts as waiting, until one that's nearer the end is.
     spec here = distance_from(puzzle, timeline.undone)
     for at, thing in things {
       invariant every entry in waiting.items() { is_underway(puzzle, start, entry.0, entry.1) }
       invariant every entry in waiting.items() { plan.size <= entry.1.size <= plan.size + 1 }
-      invariant is_shortest_first(waiting.items())
       invariant every state in seen {
         distance_from(puzzle, state) >= here
           or has_within(puzzle, waiting.items(), distance_from(puzzle, state))

@@ -29,28 +29,49 @@ are kept in the browser. Outside the help, Space only ever casts, so press other
 
 ## The rules that it keeps
 
-These are proved, for any history and any rewinds:
+These are proved, for any history and any rewinds. The claims rest on undoing.stet and on
+`stems_from` in events.stet, which say what rewinding means and share no code with the game.
 
 - **Undoing an event also undoes everything that depended on it, and nothing else.** The event that a
-  rewind strikes is the newest of that thing's that still stands (timeline.stet).
+  rewind strikes is the newest of that thing's that still stands, and a list of rewinds does just what
+  each does in turn (timeline.stet).
 - **No event is undone twice** (timeline.stet). Restarting a room begins a fresh timeline.
-- **Every room can be mended without touching the events marked as precious** (room.stet). Each room
-  carries a list of rewinds that does so. This is checked whenever a room is made, and the proof says
-  that no room exists without passing. The dealer throws away a story that fails, and writes another.
+- **Par is the fewest rewinds** that mend the room and lose nothing precious (solver.stet and
+  dealer.stet).
+- A round's timeline is just what its counted rewinds make of its room, and each of those undid
+  something (round.stet).
 - Nothing is rewound unless the button is held, and then only the wand's target, by one event at a
-  time (round.stet).
-- Two stars or more are only given for a room with no accident left and nothing precious lost
-  (verdict.stet), and recording a round never lowers a best score (progress.stet).
+  time. A hold does rewind once it has been on an event for 520 ms, and then 80 ms sooner each time,
+  down to 240 (round.stet).
+- The wizard waits for the first press. A round ends just when time is up, or when the button is let
+  go with the room mended or the teapot unmade, and nothing in it changes after that (round.stet).
+- A round earns a star just when no accident is left and the teapot isn't unmade, a second if nothing
+  precious is lost too, and a third if it also made par. That holds even if the button is still down
+  when the wizard arrives. Making the rewinds in the room's answer earns all three (round.stet and
+  verdict.stet).
+- Recording a round never lowers a best score, or changes another evening's (progress.stet).
+- A forecast lists just the events that its rewinds would undo (forecast.stet).
 
-These are only tested:
+These are checked whenever a room is made, and the proof says that no room exists without passing
+(room.stet). The dealer throws away a story that fails, and writes another.
 
-- That dealing always ends. `slow/every_room.sh` deals every room, which takes about ten minutes.
-- That holding does rewind, and how soon, and that a player who's a fifth of a second slow can follow
-  a room's answer before the wizard is home. That's tried on eight rooms of each evening.
-- That par is the fewest rewinds possible, which is compared with a search of every sequence on small
-  histories, and that an unmade teapot earns no stars.
-- What the page shows and does: the beads, threads, forecasts, counts and endings, the keys, mouse and
-  touch, and saving.
+- **Every room can be mended without touching the events marked as precious.** Each room carries a
+  list of rewinds that does so, and that doesn't unmake the teapot.
+- It has a smashed teapot and something precious. Its shelves hold each thing that has a history,
+  once, and nothing else.
+
+The proofs are about calls that return, and they stop where the page begins. These are only tested:
+
+- That dealing always ends, and that an address opens the room that it always has, apart from its
+  wording. The tests have fingerprints of 40 rooms of each evening, and open one of each on the page.
+  `slow/every_room.sh` compares all 69,993, which takes about ten minutes.
+- How the wand swings, and so which thing it points at.
+- That a player who's a fifth of a second slow can follow a room's answer before the wizard is home.
+  That's tried on eight rooms of each evening, and a single step is tried from all along the swing.
+- That the page hands the rules the right presses, time, pace and evening. That covers the keys, mouse
+  and touch, the pause for the help or a hidden tab, and saving, from two tabs at once too.
+- What the page shows: the beads, threads, counts and endings, and a forecast's totals and wording.
+- That a held Enter doesn't dismiss the verdict. Stet sees to that itself, so there's no code for it.
 
 The drawings and the wording of the stories were checked by eye. The chimes play without error in a
 test, but nobody has listened to them. Timing the wand takes sight, so the game can't be played with
@@ -63,6 +84,7 @@ All of the code is in site/src.
 | Files | What they hold |
 |-|-|
 | events, timeline, room, wand, round, verdict, progress | The rules, with no vars or views |
+| undoing, distance | Definitions and lemmas for the proofs, which never run |
 | things, lore, mischief, story, evenings, solver, dealer | How rooms are invented |
 | choice, condition, forecast, layout, threads, remarks, words | Plain functions that work out what to show |
 | game, inspection, sound | The page's state |

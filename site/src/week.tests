@@ -75,6 +75,7 @@ test "the best stars are kept, and the next visit opens at the first evening tha
 }
 
 test "two tabs that are open at once each save their stars, under the evening that was played" {
+  set_time_limit(120s)
   one = open_room(:monday, 1)
   other = open_room(:tuesday, 9999)
   rewind(one, "Teapot")

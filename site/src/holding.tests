@@ -1,4 +1,4 @@
-import test_tabs { BrowserTab, wait }
+import test_tabs { BrowserTab, css, wait }
 
 import ./player { open_room, undone_count }
 
@@ -28,4 +28,80 @@ test "letting go of the main mouse button stops the spell, though another is sti
   tab.fire_event(button, "mouseup")
   wait(700ms)
   expect undone_count(tab) == 0
+}
+
+type Input = space | enter | mouse | thumb | finger
+
+fn push(tab: BrowserTab, input: Input) {
+  match input {
+    :space | :enter => {
+      tab.focus(button)
+      tab.key_down(input.name)
+    }
+    :mouse => {
+      tab.point_at(button, 30, 20)
+      tab.pointer_down()
+    }
+    :thumb => tab.finger_down(button, 50, 20)
+    :finger => tab.finger_down(button, 150, 20, finger: 2)
+  }
+}
+
+fn lift(tab: BrowserTab, input: Input) {
+  match input {
+    :space | :enter => tab.key_up(input.name)
+    :mouse => tab.pointer_up()
+    :thumb => tab.finger_up()
+    :finger => tab.finger_up(finger: 2)
+  }
+}
+
+test "with any two inputs down, in any order, the spell lasts until both are let go" {
+  set_time_limit(180s)
+  first = each(Input.all)
+  tab = open_room(:monday, 1)
+  for second in Input.all.filter(other => other != first) {
+    for (sooner, later) in [(first, second), (second, first)] {
+      push(tab, first)
+      push(tab, second)
+      lift(tab, sooner)
+      expect is_casting(tab)
+      lift(tab, later)
+      expect not is_casting(tab)
+    }
+  }
+}
+
+test "a press that doesn't cast doesn't let go either" {
+  tab = open_room(:monday, 1)
+  push(tab, :space)
+  tab.right_click(button)
+  expect is_casting(tab)
+  tab.press_in(css(".entry", text: "Thrown on the wheel"), "enter")
+  expect is_casting(tab)
+}
+
+// The page may never hear that it was let go.
+test "an input that was down before an interruption doesn't keep the next spell going" {
+  set_time_limit(180s)
+  stale = each(Input.enter, Input.thumb)
+  tab = open_room(:monday, 1)
+  push(tab, stale)
+  match each("leave", "help", "restart") {
+    "leave" => {
+      tab.hide()
+      tab.show()
+    }
+    "help" => {
+      tab.click("How to play")
+      tab.press("escape")
+    }
+    else => tab.click("Restart")
+  }
+
+  expect not is_casting(tab)
+  push(tab, :space)
+  expect is_casting(tab)
+  lift(tab, :space)
+  expect not is_casting(tab)
 }

@@ -10,12 +10,16 @@ import ./inspection
 import ./progress { Progress }
 import ./round { Round }
 
+// Something that can hold the button down. Each finger or pen has an id of its own.
+pub type Grip = space | enter | mouse | touch(id: Int)
+
 live saved = storage.slot("progress", Progress {})
 pub live earned = @saved.value
 
 pub var chosen = opening_choice()
 pub var current = new_round(@chosen)
 pub var is_reading_help = false
+var grips: List<Grip> = []
 
 // The round changes at every frame. Views that read just these parts are redrawn far less often.
 pub live room = @current.room
@@ -49,6 +53,7 @@ pub fn start_over() { begin(Round(@room, @chosen.evening.ms_per_place())) }
 
 fn begin(take fresh: Round) {
   @current = fresh
+  @grips.clear()
   inspection.look_at_thing(:teapot)
 }
 
@@ -58,15 +63,25 @@ task show_room_in_address {
   router.replace("?evening={@chosen.evening.name}&room={@chosen.number}")
 }
 
-pub fn press() {
+pub fn press(grip: Grip) {
+  @grips.push(grip)
   @current.press()
   inspection.look_away()
 }
 
-pub fn release() { @current.release() }
+// The spell lasts until the last grip is let go.
+pub fn release(grip: Grip) {
+  @grips.retain(other => other != grip)
+  if @grips.is_empty() { @current.release() }
+}
+
+fn release_all() {
+  @grips.clear()
+  @current.release()
+}
 
 pub fn open_help() {
-  release()
+  release_all()
   @is_reading_help = true
 }
 
@@ -96,6 +111,6 @@ task save_stars {
 task release_on_leaving {
   loop {
     await Window.wait_for(["blur"])
-    release()
+    release_all()
   }
 }

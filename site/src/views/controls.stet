@@ -5,17 +5,19 @@ import ../game
 
 pub view HoldButton() {
   // With a handler for moves, the button follows the pointer outside its edges until it's let go.
+  // A mouse sends no pointerup while any of its buttons is down, so this hears mouseup too.
   <button
     id="hold"
     class="hold"
     aria-label="Hold to rewind"
     aria-pressed={game.is_held}
-    on.pointerdown={if event.button == 0 { game.press() }}
+    on.pointerdown={pointer_down(event)}
     on.pointermove={}
-    on.pointerup={game.release()}
-    on.pointercancel={game.release()}
+    on.pointerup={game.release(grip_of(event))}
+    on.pointercancel={game.release(grip_of(event))}
+    on.mouseup={if event.button == 0 { game.release(:mouse) }}
     on.contextmenu.prevent={}
-    on.keydown.enter.prevent={if not event.repeat { game.press() }}
+    on.keydown.enter.prevent={if not event.repeat { game.press(:enter) }}
   >
     <Icon name={icons.rewind}/>
     "Hold to rewind"
@@ -23,15 +25,28 @@ pub view HoldButton() {
   </button>
 }
 
+fn pointer_down(event: PointerEvent) {
+  // Otherwise a tap is followed by a mouseup, as if the mouse had let go.
+  if event.touch { event.prevent_default() }
+  if event.button == 0 { game.press(grip_of(event)) }
+}
+
+fn grip_of(event: PointerEvent) -> game.Grip {
+  if event.touch or event.pen { :touch(event.id) } else { :mouse }
+}
+
 // Space casts wherever the focus is. Otherwise it would press whichever button was last clicked.
 pub fn key_down(event: KeyEvent) {
   if event.key != " " { return }
   event.prevent_default()
-  if not event.repeat { game.press() }
+  if not event.repeat { game.press(:space) }
 }
 
 pub fn key_up(event: KeyEvent) {
   if game.is_reading_help { return }
-  if event.key == " " { event.prevent_default() }
-  if event.key is " " | "Enter" { game.release() }
+  if event.key == "Enter" { game.release(:enter) }
+  if event.key == " " {
+    event.prevent_default()
+    game.release(:space)
+  }
 }

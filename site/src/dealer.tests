@@ -1,6 +1,7 @@
 import codec
 import sha256 { Sha256 }
 
+import ./condition { Condition }
 import ./events
 
 test "a room's number decides it" {
@@ -84,4 +85,12 @@ test "each recipe comes out right at least once in a hundred drafts" {
   }
 
   expect kept >= 10
+}
+
+// In each of these, the supper has no heart, and one way to make par is to uncook it.
+test "the help's answer leaves the supper cooked" {
+  (evening, number) = each((Evening.sunday, 93), (Evening.saturday, 14), (Evening.friday, 1624))
+  room = deal(evening, number)
+  expect Condition.of(room.start.after(room.plan), :supper).made
+    == Condition.of(room.start, :supper).made
 }

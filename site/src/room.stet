@@ -2,7 +2,7 @@
 import ./events { Event }
 import ./things { Thing }
 import ./timeline { Timeline }
-import ./undoing { puts_right, spares_teapot, undone_after }
+import ./undoing { puts_right, spares_knitting_and_supper, spares_teapot, undone_after }
 import ./verdict { has_teapot }
 
 // `things` stand from left to right, and `plan` is a way to mend the room: rewind each in turn.
@@ -17,6 +17,8 @@ pub type Room {
   claim puts_right(@start.events, [], @plan)
   // No room is won by doing nothing, and no plan loses the round by unmaking the teapot.
   claim @plan.size > 0 and spares_teapot(@start.events, undone_after(@start.events, [], @plan))
+  // Nobody has to unravel the knitting or uncook the supper to make par, even if it has no heart.
+  claim spares_knitting_and_supper(@start.events, undone_after(@start.events, [], @plan))
   // The wand can point at everything that the plan names.
   claim every thing in @plan { @things.has(thing) }
 

@@ -16,48 +16,48 @@ fingerprint(:tuesday, 5556, 1111) => "280543d5c685"
 fingerprint(:tuesday, 6667, 1111) => "7e1c5589cdc1"
 fingerprint(:tuesday, 7778, 1111) => "d2899dd2efee"
 fingerprint(:tuesday, 8889, 1111) => "55ac2dd127c4"
-fingerprint(:wednesday, 1, 1111) => "6e1fdace16e2"
-fingerprint(:wednesday, 1112, 1111) => "b1e97a870db8"
-fingerprint(:wednesday, 2223, 1111) => "239b037f1ff8"
-fingerprint(:wednesday, 3334, 1111) => "c4f20362db3f"
+fingerprint(:wednesday, 1, 1111) => "6a82b87f3d3b"
+fingerprint(:wednesday, 1112, 1111) => "790242c01708"
+fingerprint(:wednesday, 2223, 1111) => "ce88ec79c0eb"
+fingerprint(:wednesday, 3334, 1111) => "eab6ad09629f"
 fingerprint(:wednesday, 4445, 1111) => "242984a7f8f3"
-fingerprint(:wednesday, 5556, 1111) => "6fa696b69b5b"
+fingerprint(:wednesday, 5556, 1111) => "550454623eee"
 fingerprint(:wednesday, 6667, 1111) => "cda87aefc4c4"
 fingerprint(:wednesday, 7778, 1111) => "fcd98e64a9b6"
 fingerprint(:wednesday, 8889, 1111) => "9b88009ab535"
-fingerprint(:thursday, 1, 1111) => "08d66ff54d78"
-fingerprint(:thursday, 1112, 1111) => "f01b81dee767"
-fingerprint(:thursday, 2223, 1111) => "53d67688d4fc"
-fingerprint(:thursday, 3334, 1111) => "0b479b86c690"
-fingerprint(:thursday, 4445, 1111) => "d8648c1d9adf"
-fingerprint(:thursday, 5556, 1111) => "db0745abc9c8"
-fingerprint(:thursday, 6667, 1111) => "5162dd2ab17e"
-fingerprint(:thursday, 7778, 1111) => "f1a2aae615cf"
-fingerprint(:thursday, 8889, 1111) => "75b26de649e1"
-fingerprint(:friday, 1, 1111) => "7ad1491de3c7"
-fingerprint(:friday, 1112, 1111) => "6fe8c5fddc59"
-fingerprint(:friday, 2223, 1111) => "3dad2a15484c"
-fingerprint(:friday, 3334, 1111) => "25d2c3814b25"
-fingerprint(:friday, 4445, 1111) => "cc297f7c506a"
-fingerprint(:friday, 5556, 1111) => "fb7bd3a87383"
-fingerprint(:friday, 6667, 1111) => "c6caa4a36376"
-fingerprint(:friday, 7778, 1111) => "c8f25c1f0382"
-fingerprint(:friday, 8889, 1111) => "c5923fea3fbe"
-fingerprint(:saturday, 1, 1111) => "c645c4a99b17"
-fingerprint(:saturday, 1112, 1111) => "a01839eeecf4"
-fingerprint(:saturday, 2223, 1111) => "96c571a503c0"
-fingerprint(:saturday, 3334, 1111) => "d416515df9de"
-fingerprint(:saturday, 4445, 1111) => "004fb96a5fc2"
-fingerprint(:saturday, 5556, 1111) => "de4d97698158"
-fingerprint(:saturday, 6667, 1111) => "901ab94e5f4c"
-fingerprint(:saturday, 7778, 1111) => "69621a17233c"
-fingerprint(:saturday, 8889, 1111) => "de4dd0e2fa75"
-fingerprint(:sunday, 1, 1111) => "a64ad09da3f3"
-fingerprint(:sunday, 1112, 1111) => "49cd48f106a6"
-fingerprint(:sunday, 2223, 1111) => "e145694c073b"
-fingerprint(:sunday, 3334, 1111) => "ca7a53c58611"
-fingerprint(:sunday, 4445, 1111) => "25100512cb8c"
-fingerprint(:sunday, 5556, 1111) => "de2d330f85ee"
+fingerprint(:thursday, 1, 1111) => "1ce8bd80b90e"
+fingerprint(:thursday, 1112, 1111) => "2d070a2a164f"
+fingerprint(:thursday, 2223, 1111) => "5a5c4c34b9f4"
+fingerprint(:thursday, 3334, 1111) => "cd3e5274418b"
+fingerprint(:thursday, 4445, 1111) => "1027f78b525a"
+fingerprint(:thursday, 5556, 1111) => "5102bdcf06f4"
+fingerprint(:thursday, 6667, 1111) => "d8e3678ddaa5"
+fingerprint(:thursday, 7778, 1111) => "67a2a5e55664"
+fingerprint(:thursday, 8889, 1111) => "248dadf8a499"
+fingerprint(:friday, 1, 1111) => "c1e0d5aa586d"
+fingerprint(:friday, 1112, 1111) => "76e6725ad773"
+fingerprint(:friday, 2223, 1111) => "831253642ecb"
+fingerprint(:friday, 3334, 1111) => "aed45c8f1122"
+fingerprint(:friday, 4445, 1111) => "d0526fed9e72"
+fingerprint(:friday, 5556, 1111) => "a27335d6b065"
+fingerprint(:friday, 6667, 1111) => "e9576bb532c1"
+fingerprint(:friday, 7778, 1111) => "c52276ee7495"
+fingerprint(:friday, 8889, 1111) => "4e2216803873"
+fingerprint(:saturday, 1, 1111) => "634e27749dbc"
+fingerprint(:saturday, 1112, 1111) => "4578401371b1"
+fingerprint(:saturday, 2223, 1111) => "f464cce6a646"
+fingerprint(:saturday, 3334, 1111) => "6f93dc2fc27e"
+fingerprint(:saturday, 4445, 1111) => "fd24982854ec"
+fingerprint(:saturday, 5556, 1111) => "2cc8dafa05ee"
+fingerprint(:saturday, 6667, 1111) => "938290ddbdf4"
+fingerprint(:saturday, 7778, 1111) => "13ad19c7aa17"
+fingerprint(:saturday, 8889, 1111) => "da5936df47db"
+fingerprint(:sunday, 1, 1111) => "51b57c5adf2d"
+fingerprint(:sunday, 1112, 1111) => "2b1cbcd97767"
+fingerprint(:sunday, 2223, 1111) => "5a59d86df5e3"
+fingerprint(:sunday, 3334, 1111) => "185d0e1cbc35"
+fingerprint(:sunday, 4445, 1111) => "2d530f7eee24"
+fingerprint(:sunday, 5556, 1111) => "04fa60fdc831"
 fingerprint(:sunday, 6667, 1111) => "64466e3abfff"
-fingerprint(:sunday, 7778, 1111) => "4f93437ef2d5"
-fingerprint(:sunday, 8889, 1111) => "71766a7fa87a"
+fingerprint(:sunday, 7778, 1111) => "4fdb2fac8780"
+fingerprint(:sunday, 8889, 1111) => "5700430e0e9f"

@@ -2,6 +2,7 @@
 import random { Rng }
 
 import ./evenings { Evening, Recipe }
+import ./events { Event }
 import ./mischief { Hazard }
 import ./room { Room }
 import ./solver
@@ -48,9 +49,18 @@ fn draft(evening: Evening, edit rng: Rng) -> Room? {
   }
 
   start = try Timeline.of(story.events)
-  plan = try solver.shortest_plan(start, cast, recipe.par)
-  if plan.size < recipe.par { return none }
+  if solver.shortest_plan(start, cast, recipe.par - 1) is not none { return none }
+  plan = try solver.shortest_plan(with_housework_prized(story.events), cast, recipe.par)
   Room.of(cast, start, plan)
+}
+
+// The solver spares only what's marked as precious.
+fn with_housework_prized(take past: List<Event>) -> Timeline {
+  for edit event in past {
+    if event.is_housework() { event.treasure = "the housework" }
+  }
+
+  Timeline.of(past) else panic("the causes were in order, and haven't changed")
 }
 
 fn possible_guests(evening: Evening) -> List<Thing> {

@@ -57,5 +57,6 @@ pub fn Room.of(take things: List<Thing>, take start: Timeline, take plan: List<T
   if not plan.all(thing => things.has(thing)) { return none }
   end = start.after(plan)
   if not (end.is_mended() and end.is_unspoiled() and has_teapot(end)) { return none }
+  if end.undone.any(id => past[id].is_housework()) { return none }
   Room { things, start, plan }
 }

@@ -1,4 +1,4 @@
-import test_tabs { css, wait }
+import test_tabs { BrowserTab, css, wait }
 
 import ./player { open_room, undone_count }
 
@@ -33,4 +33,17 @@ test "a tapped bead's forecast stays until the next spell" {
   expect tab.is_visible(forecast)
   tab.tap("Hold to rewind")
   expect not tab.is_visible(forecast)
+}
+
+// Whether the page can be scrolled to show both of these whole.
+fn fit_together(tab: BrowserTab, one: Str, other: Str, window_height: Int) -> Bool {
+  (a, b) = (tab.bounding_box(one), tab.bounding_box(other))
+  max(a.y + a.height, b.y + b.height) - min(a.y, b.y) <= F64(window_height) and not a.overlaps(b)
+}
+
+test "a phone on its side shows the whole room and the button at once" {
+  set_time_limit(120s)
+  tab = open_room(:sunday, 1)
+  tab.resize(844, 340)
+  expect fit_together(tab, css(".stage"), "Hold to rewind", 340)
 }

@@ -1,6 +1,6 @@
 import test_tabs { BrowserTab, css, wait }
 
-import ./player { open_room, undone_count }
+import ./player { open_room, rewind, undone_count }
 
 with test_tabs
 
@@ -46,4 +46,25 @@ test "a phone on its side shows the whole room and the button at once" {
   tab = open_room(:sunday, 1)
   tab.resize(844, 340)
   expect fit_together(tab, css(".stage"), "Hold to rewind", 340)
+}
+
+// These lie on both sides of each size at which the styles change, from the smallest phone up.
+const short_sides = [320, 390, 512, 513, 544, 545, 800]
+const long_sides = [568, 667, 896, 897, 1280]
+
+test "upright or on its side, a screen shows the room with the button, and then with the verdict" {
+  set_time_limit(180s)
+  tab = open_room(:monday, 1)
+  companion = each("#hold", ".result")
+  if companion == ".result" { rewind(tab, "Cozy", count: 4) }
+  for short in short_sides {
+    for long in long_sides {
+      for (width, height) in [(short, long), (long, short)] {
+        tab.resize(width, height)
+        expect not tab.overflows_horizontally(css("html"))
+        expect tab.bounding_box(css(".stage")).width >= 280.0
+        expect fit_together(tab, css(".stage"), css(companion), height)
+      }
+    }
+  }
 }

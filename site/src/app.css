@@ -52,7 +52,7 @@ aside {
 }
 
 /* In one column, the lesson comes first, and the button is under the picture and near the thumb. */
-@media (max-width: 56rem) {
+@media (max-width: 56rem), (max-height: 32rem) {
   .page {
     max-width: calc(var(--stage-width) + 1rem);
     padding-inline: 0.5rem;
@@ -83,5 +83,22 @@ aside {
     align-items: stretch;
     min-height: 10rem;
     padding-top: 0.6rem;
+  }
+}
+
+/* A phone on its side has no room under the picture, so the button goes beside it. */
+@media (max-height: 32rem) and (orientation: landscape) {
+  .page { max-width: 64rem; }
+
+  .play {
+    display: grid;
+    grid-template-columns: minmax(0, calc((100svh - 1rem) * 1000 / 720)) minmax(16.25rem, 1fr);
+    align-items: start;
+    gap: 0.5rem;
+  }
+
+  .console {
+    flex-direction: column;
+    align-items: stretch;
   }
 }

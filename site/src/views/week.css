@@ -41,3 +41,7 @@ header button { padding-inline: 0.4rem; }
   color: var(--dim);
   font-size: 0.8rem;
 }
+
+@media (max-width: 34rem) {
+  nav button { min-width: 0; }
+}

@@ -95,3 +95,12 @@ test "the game goes on when what's saved is damaged" {
   rewind(tab, "Cozy")
   expect tab.count(css("nav .earned")) == 3
 }
+
+test "a saved score that no round could earn is ignored, and the others are kept" {
+  tab = open_room(:monday, 1)
+  tab.store(:local, "progress", `{"best":{"monday":-1,"tuesday":99,"friday":2}}`)
+  tab.visit("/")
+  expect Evening.all.map(evening => tab.count(css("#evening-{evening.name} .earned")))
+    == [0, 0, 0, 0, 2, 0, 0]
+  expect tab.attribute(css("nav [aria-current=true]"), "aria-label") == "Monday, 0 of 3 stars"
+}

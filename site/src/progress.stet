@@ -7,7 +7,13 @@ import ./evenings { Evening }
 pub data Progress { best: Map<Text, Int> = Map() }
 pub Progress is Json
 
-pub fn Progress.stars(self, evening: Evening) -> Int { @best.get(evening.name) else 0 }
+pub fn Progress.stars(self, evening: Evening) -> Int {
+  // Whatever is saved, this is a score that a round can earn, and a sound one is read as it is.
+  claim 0 <= result <= 3
+  claim every earned in 1..=3 { (result == earned) == (@best.get(evening.name) == earned) }
+
+  @best.get(evening.name) else 0
+}
 
 pub fn Progress.record(edit self, evening: Evening, stars: Int) {
   claim @stars(evening) == max(old @stars(evening), stars)

@@ -12,10 +12,12 @@ pub fn Progress.stars(self, evening: Evening) -> Int {
   claim 0 <= result <= 3
   claim every earned in 1..=3 { (result == earned) == (@best.get(evening.name) == earned) }
 
-  @best.get(evening.name) else 0
+  saved = @best.get(evening.name) else 0
+  if 0 <= saved <= 3 { saved } else { 0 }
 }
 
 pub fn Progress.record(edit self, evening: Evening, stars: Int) {
+  require 0 <= stars <= 3
   claim @stars(evening) == max(old @stars(evening), stars)
 
   // No round, however badly it goes, takes away a star.

@@ -40,12 +40,12 @@ fn draft(evening: Evening, edit rng: Rng) -> Room? {
   hazards = try make_trouble(edit story, cast, culprits, recipe, edit rng)
   for _ in 0..recipe.burying {
     victims = cast.filter(thing => story.is_harmed(thing) and not story.has_keepsake(thing))
-    story.add_keepsake(try rng.choice(victims))
+    story.add_keepsake(try pick(victims, edit rng))
   }
 
   for hazard in rng.sample(hazards, recipe.lucky) {
     deserving = cast.filter(thing => thing != hazard.culprit and not story.has_keepsake(thing))
-    hazard.bless(edit story, try rng.choice(deserving))
+    hazard.bless(edit story, try pick(deserving, edit rng))
   }
 
   start = try Timeline.of(story.events)
@@ -61,6 +61,12 @@ fn with_housework_prized(take past: List<Event>) -> Timeline {
   }
 
   Timeline.of(past) else panic("the causes were in order, and haven't changed")
+}
+
+// Unlike `Rng.choice`, `below` is promised to give the same results in later versions of Stet.
+fn pick(things: [Thing], edit rng: Rng) -> Thing? {
+  if things.is_empty() { return none }
+  things[rng.below(things.size)]
 }
 
 fn possible_guests(evening: Evening) -> List<Thing> {
@@ -113,7 +119,7 @@ fn make_trouble(
       bystanders = cast.filter(
         thing => thing != :teapot and thing != hazard.culprit and not story.is_harmed(thing)
       )
-      hazard.harm(edit story, try rng.choice(bystanders))
+      hazard.harm(edit story, try pick(bystanders, edit rng))
     }
 
     hazards.push(hazard)

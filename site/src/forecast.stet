@@ -1,8 +1,9 @@
 // What rewinding would do, or has just done. Both are found by casting the real spell on a copy, so
 // they can't disagree with it.
+import ./events { Event }
 import ./things { Thing }
 import ./timeline { Timeline }
-import ./undoing { undone_after_one }
+import ./undoing { undone_after, undone_after_one }
 import ./words
 
 pub data Outcome {
@@ -11,6 +12,13 @@ pub data Outcome {
   undone: List<Int>,
   accidents: Int,
   treasures: List<Text>,
+}
+
+// It counts every accident, and names every treasure, among the events that it lists.
+spec fn adds_up(outcome: Outcome, past: [Event]) -> Bool {
+  (every id in outcome.undone { 0 <= id < past.size })
+    and outcome.accidents == outcome.undone.count(id => past[id].kind is :accident(_))
+    and outcome.treasures == outcome.undone.filter_map(id => past[id].treasure)
 }
 
 spec fn undone_by_holding(timeline: Timeline, thing: Thing, rewinds: Int) -> [Int] {
@@ -30,6 +38,7 @@ pub fn rewinding_to(timeline: Timeline, id: Int) -> Outcome {
   claim timeline.undone + result.undone == undone_by_holding(timeline, thing, result.rewinds)
   claim timeline.undone.has(id) or result.undone.has(id)
   claim result.rewinds == 0 or not undone_by_holding(timeline, thing, result.rewinds - 1).has(id)
+  claim adds_up(result, timeline.events)
 
   var later = timeline, rewinds = 0
   while later.stands(id) {
@@ -41,6 +50,14 @@ pub fn rewinding_to(timeline: Timeline, id: Int) -> Outcome {
 }
 
 pub fn last_rewind(start: Timeline, rewound: [Thing]) -> Outcome? {
+  claim (result is none) == rewound.is_empty()
+  claim if result is some(last) {
+    undone_after(start.events, start.undone, rewound[..rewound.size - 1]) + last.undone
+      == undone_after(start.events, start.undone, rewound)
+  }
+
+  claim if result is some(last) { adds_up(last, start.events) }
+
   if rewound.is_empty() { return none }
   between(start.after(rewound[..rewound.size - 1]), start.after(rewound), 1)
 }

@@ -35,6 +35,10 @@ pub type Round {
   claim every method {
     identical(@room, old @room) and (old @rewound).is_prefix_of(@rewound)
   }
+  // Only the passing of time rewinds anything, or brings the wizard nearer.
+  claim every method except [advance, charge_spell] {
+    @rewound == old @rewound and @elapsed_ms == old @elapsed_ms
+  }
   // The wand's swing spans every shelf. Its pace never changes, so nor does the time allowed.
   claim @wand.places == @room.things.size
   claim every method { @wand.ms_per_place == old @wand.ms_per_place }
@@ -69,6 +73,7 @@ pub fn Round.new(take room: Room, ms_per_place: Int) -> Round {
   require ms_per_place >= 1
   claim identical(result.timeline, room.start) and result.phase == :studying
   claim identical(result.room, room) and result.rewound.is_empty()
+  claim result.wand.ms_per_place == ms_per_place
 
   wand = Wand(room.things.size, ms_per_place)
   Round { timeline: room.start, wand, room }
@@ -90,6 +95,10 @@ pub fn Round.seconds_left(self) -> Int {
   // Nobody is caught while the clock still shows some time, and play never goes on once it doesn't.
   claim if @phase == :over and not is_settled(@timeline) { result == 0 }
   claim if @phase != :over { result >= 1 }
+
+  // It shows the time that's really left, to within a second.
+  spec left_ms = max(walk_ms(@room, @wand) - @elapsed_ms, 0)
+  claim left_ms <= 1000 * result < left_ms + 1000
 
   max(@allowed_ms() - @elapsed_ms, 0).ceil_div(1000)
 }

@@ -12,6 +12,15 @@ only been tried in Chromium.
     stet prove          # proves the claims
     stet release        # writes the site to site/dist
 
+## Open questions
+
+- **Should the knitting and the supper always be precious?** They have a heart only where they came by
+  their scarf or dumplings. In about a third of the rooms after Monday, one is there without it, and
+  unmaking it counts as "losing nothing precious", though no answer asks for that. Marking them always
+  would change some 20,000 rooms whose addresses may have been shared.
+- **May an answer unmake other things?** About one in two hundred undoes a step in the making of
+  something that has no heart, and still earns three stars. Forbidding it would replace some rooms.
+
 ## How to play
 
 - **Hold the button, or Space,** as the wand passes a thing. Its history is a string of beads, and
@@ -43,20 +52,23 @@ These are proved, for any history and any rewinds. The claims rest on undoing.st
 - Nothing is rewound unless the button is held, and then only the wand's target, by one event at a
   time. A hold does rewind once it has been on an event for 520 ms, and then 80 ms sooner each time,
   down to 240 (round.stet).
-- The wizard waits for the first press. A round ends just when time is up, or when the button is let
-  go with the room mended or the teapot unmade, and nothing in it changes after that (round.stet).
+- The wizard waits for the first press, and only time brings him nearer. The seconds left are right,
+  rounded up. A round ends just when time is up, or when the button is let go with the room mended or
+  the teapot unmade, and nothing in it changes after that (round.stet).
 - A round earns a star just when no accident is left and the teapot isn't unmade, a second if nothing
   precious is lost too, and a third if it also made par. That holds even if the button is still down
   when the wizard arrives. Making the rewinds in the room's answer earns all three (round.stet and
   verdict.stet).
-- Recording a round never lowers a best score, or changes another evening's (progress.stet).
-- A forecast lists just the events that its rewinds would undo (forecast.stet).
+- Recording a round never lowers a best score, or changes another evening's. A saved score that no
+  round could earn counts as none (progress.stet).
+- A forecast lists just the events that its rewinds would undo, and the report of a rewind just those
+  that it undid. Both count the accidents and name the treasures among them (forecast.stet).
 
 These are checked whenever a room is made, and the proof says that no room exists without passing
 (room.stet). The dealer throws away a story that fails, and writes another.
 
 - **Every room can be mended without touching the events marked as precious.** Each room carries a
-  list of rewinds that does so, and that doesn't unmake the teapot.
+  list of rewinds that does so, and that doesn't unmake the teapot, the knitting or the supper.
 - It has a smashed teapot and something precious. Its shelves hold each thing that has a history,
   once, and nothing else.
 
@@ -65,17 +77,23 @@ The proofs are about calls that return, and they stop where the page begins. The
 - That dealing always ends, and that an address opens the room that it always has, apart from its
   wording. The tests have fingerprints of 40 rooms of each evening, and open one of each on the page.
   `slow/every_room.sh` compares all 69,993, which takes about ten minutes.
+- That a story's causes and hearts are the ones that its words tell of. To the proofs, an event
+  depends on whatever is listed as its causes, and is precious if it's marked.
 - How the wand swings, and so which thing it points at.
 - That a player who's a fifth of a second slow can follow a room's answer before the wizard is home.
   That's tried on eight rooms of each evening, and a single step is tried from all along the swing.
 - That the page hands the rules the right presses, time, pace and evening. That covers the keys, mouse
-  and touch, the pause for the help or a hidden tab, and saving, from two tabs at once too.
-- What the page shows: the beads, threads, counts and endings, and a forecast's totals and wording.
+  and touch, the pause for the help or a hidden tab, and saving, from two tabs at once too. If two
+  keys or fingers hold the button, the spell lasts until both let go.
+- What the page shows: the beads, threads, counts and endings, and a forecast's wording. The room and
+  the button fit together on screens from 320 by 568 up, either way round.
 - That a held Enter doesn't dismiss the verdict. Stet sees to that itself, so there's no code for it.
 
 The drawings and the wording of the stories were checked by eye. The chimes play without error in a
-test, but nobody has listened to them. Timing the wand takes sight, so the game can't be played with
-a screen reader alone.
+test, but nobody has listened to them. If a visit's very first touch is a hold, the browser keeps its
+chimes back until the next ones play. In a crowded room a thread can run under a bead that it isn't
+tied to, and a forecast tells them apart. Timing the wand takes sight, so the game can't be played
+with a screen reader alone.
 
 ## Where things are
 

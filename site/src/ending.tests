@@ -1,13 +1,8 @@
-import test_tabs { BrowserTab, css, wait }
+import test_tabs { css, wait }
 
-import ./player { open_room, rewind, undone_count }
+import ./player { open_room, result_of, rewind, undone_count }
 
 with test_tabs
-
-fn result_of(tab: BrowserTab) -> Text {
-  stars = tab.attribute(css(".result .stars"), "aria-label") else "no stars"
-  "{stars}. {tab.texts(css(".result h2, .result p")).join(". ")}"
-}
 
 test "mending the room at par earns three stars, and leads to the next evening" {
   tab = open_room(:monday, 1)

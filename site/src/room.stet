@@ -1,5 +1,5 @@
 // A room that's fit to be played.
-import ./events { Event }
+import ./events { Event, stems_from }
 import ./things { Thing }
 import ./timeline { Timeline }
 import ./undoing { puts_right, spares_knitting_and_supper, spares_teapot, undone_after }
@@ -13,6 +13,7 @@ pub type Room {
 }
   claim @things.size > 0 and @start.undone.is_empty()
   claim is_shelved(@things, @start.events) and has_stakes(@start.events)
+  claim prizes_knitting_and_supper(@start.events)
   // Every room can be mended without touching the events marked as precious.
   claim puts_right(@start.events, [], @plan)
   // No room is won by doing nothing, and no plan loses the round by unmaking the teapot.
@@ -35,6 +36,19 @@ pub spec fn is_shelved(things: [Thing], past: [Event]) -> Bool {
 pub spec fn has_stakes(past: [Event]) -> Bool {
   (any event in past { event.thing == :teapot and event.kind == :accident(:smashed) })
     and (any event in past { event.treasure is not none })
+}
+
+// Each step in the making of the knitting or the supper has that thing's heart, or leads to it.
+pub spec fn prizes_knitting_and_supper(past: [Event]) -> Bool {
+  every step in 0..past.size {
+    if past[step].thing is :knitting | :supper and past[step].kind == :making {
+      any heart in 0..past.size {
+        past[heart].thing == past[step].thing
+          and past[heart].treasure is not none
+          and stems_from(past, heart, step)
+      }
+    }
+  }
 }
 
 // This is the only way to make a Room, so the code that invents histories needs no proof.

@@ -3,7 +3,9 @@ import ./events { Event }
 import ./room { Room }
 import ./things { Thing }
 import ./timeline { Timeline }
-import ./undoing { spares_precious, spares_teapot, undoes_accidents, undone_after }
+import ./undoing {
+  spares_knitting_and_supper, spares_precious, spares_teapot, undoes_accidents, undone_after,
+}
 import ./verdict { Verdict, has_teapot, judge }
 import ./wand { Wand }
 
@@ -109,6 +111,9 @@ pub fn Round.verdict(self) -> Verdict {
   claim (result.stars >= 1) == (spares_teapot(past, end) and undoes_accidents(past, end))
   claim (result.stars >= 2) == (result.stars >= 1 and spares_precious(past, end))
   claim (result.stars == 3) == (result.stars >= 2 and @rewound.size <= @room.plan.size)
+
+  // Whichever events have the hearts, unmaking the knitting or the supper costs two stars.
+  claim if not spares_knitting_and_supper(past, end) { result.stars <= 1 }
 
   // The help's answer never lets anyone down, and doing nothing never earns a star.
   claim if @rewound == @room.plan { result == :perfect }

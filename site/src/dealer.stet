@@ -2,7 +2,6 @@
 import random { Rng }
 
 import ./evenings { Evening, Recipe }
-import ./events { Event }
 import ./mischief { Hazard }
 import ./room { Room }
 import ./solver
@@ -48,19 +47,16 @@ fn draft(evening: Evening, edit rng: Rng) -> Room? {
     hazard.bless(edit story, try pick(deserving, edit rng))
   }
 
+  // A shortcut through the knitting or the supper rules a story out too. Giving them their hearts
+  // first would let other stories through, and so change the rooms that addresses open.
+  shortcut = solver.shortest_plan(try Timeline.of(story.events), cast, recipe.par - 1)
+  if shortcut is not none { return none }
+
+  story.prize_housework()
   start = try Timeline.of(story.events)
-  if solver.shortest_plan(start, cast, recipe.par - 1) is not none { return none }
-  plan = try solver.shortest_plan(with_housework_prized(story.events), cast, recipe.par)
+  plan = try solver.shortest_plan(start, cast, recipe.par)
+  if plan.size < recipe.par { return none }
   Room.of(cast, start, plan)
-}
-
-// The solver spares only what's marked as precious.
-fn with_housework_prized(take past: List<Event>) -> Timeline {
-  for edit event in past {
-    if event.is_housework() { event.treasure = "the housework" }
-  }
-
-  Timeline.of(past) else panic("the causes were in order, and haven't changed")
 }
 
 // Unlike `Rng.choice`, `below` is promised to give the same results in later versions of Stet.

@@ -38,12 +38,12 @@ fn fingerprint(evening: Evening, first: Int, count: Int) -> Text {
 test "the first and last twenty rooms of each evening are the ones that were published" {
   (evening, first, last) = each(
     (Evening.monday, "9a0629846aba", "f032efb38845"),
-    (Evening.tuesday, "958e776360a5", "d1b7ddbe5d1a"),
-    (Evening.wednesday, "5e4a6fe66c2f", "eef1dd2e334f"),
-    (Evening.thursday, "1bfc030dad9c", "b550bea9b592"),
-    (Evening.friday, "8579e6948fea", "918840d524c1"),
-    (Evening.saturday, "86830b25a8ce", "25496358740c"),
-    (Evening.sunday, "0ff1d5314f3e", "0f0983d42224"),
+    (Evening.tuesday, "99aab2a6c5fb", "3cd15301ef7d"),
+    (Evening.wednesday, "bbf6fb8e4a7d", "2eff93c61c84"),
+    (Evening.thursday, "7394425d71b4", "6367c70d2003"),
+    (Evening.friday, "8968bb0f0fc7", "24e49593c5ff"),
+    (Evening.saturday, "a2a6bd92a3b9", "8a9ce1a9bfd0"),
+    (Evening.sunday, "c9eb4b9188b2", "d0b860d801c8"),
   )
   expect fingerprint(evening, 1, 20) == first
   expect fingerprint(evening, 9980, 20) == last
@@ -87,7 +87,7 @@ test "each recipe comes out right at least once in a hundred drafts" {
   expect kept >= 10
 }
 
-// In each of these, the supper has no heart, and one way to make par is to uncook it.
+// In each of these, the supper has no dumplings, and uncooking it mends the room as soon as par.
 test "the help's answer leaves the supper cooked" {
   (evening, number) = each((Evening.sunday, 93), (Evening.saturday, 14), (Evening.friday, 1624))
   room = deal(evening, number)

@@ -1,5 +1,5 @@
 // A room that's fit to be played.
-import ./events { Event, stems_from }
+import ./events { Event, fallout, stems_from }
 import ./things { Thing }
 import ./timeline { Timeline }
 import ./undoing { puts_right, spares_knitting_and_supper, spares_teapot, undone_after }
@@ -18,7 +18,7 @@ pub type Room {
   claim puts_right(@start.events, [], @plan)
   // No room is won by doing nothing, and no plan loses the round by unmaking the teapot.
   claim @plan.size > 0 and spares_teapot(@start.events, undone_after(@start.events, [], @plan))
-  // Nobody has to unravel the knitting or uncook the supper to make par, even if it has no heart.
+  // Nobody has to unravel the knitting or uncook the supper to make par.
   claim spares_knitting_and_supper(@start.events, undone_after(@start.events, [], @plan))
   // The wand can point at everything that the plan names.
   claim every thing in @plan { @things.has(thing) }
@@ -68,9 +68,17 @@ pub fn Room.of(take things: List<Thing>, take start: Timeline, take plan: List<T
     if things[..place].has(thing) or past.all(event => event.thing != thing) { return none }
   }
 
+  for step, event in past {
+    if event.is_housework() and not leads_to_own_heart(past, step) { return none }
+  }
+
   if not plan.all(thing => things.has(thing)) { return none }
   end = start.after(plan)
   if not (end.is_mended() and end.is_unspoiled() and has_teapot(end)) { return none }
   if end.undone.any(id => past[id].is_housework()) { return none }
   Room { things, start, plan }
+}
+
+fn leads_to_own_heart(past: [Event], step: Int) -> Bool {
+  fallout(past, step).any(id => past[id].thing == past[step].thing and past[id].is_precious())
 }

@@ -47,3 +47,16 @@ test "a plan may not unmake the teapot, even if that wasn't marked as precious" 
   expect room_with(past, plan: [:cozy, :teapot]) is not none
   expect room_with(past, plan: [:cozy, :teapot, :teapot]) is none
 }
+
+test "each step in making the knitting or the supper has to lead to a heart of its own" {
+  thing = each(Thing.knitting, Thing.supper)
+  (heart, is_accepted) = each((8, false), (9, true), (10, false))
+  var past = tea_time().events + [
+    Event { thing, kind: :making },
+    Event { thing, kind: :making, causes: [8] },
+    Event { thing: :boots, kind: :keepsake, causes: [9] },
+  ]
+  past[heart].treasure = "it"
+  start = Timeline.of(past) else panic("each cause is an earlier id")
+  expect (Room.of(shelf + [thing], start, [:cozy]) is not none) == is_accepted
+}

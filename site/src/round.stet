@@ -1,8 +1,8 @@
 // One attempt at a room: the wand, the button and the wizard's walk home.
-import ./events { Event }
+import ./events { Event, stems_from }
 import ./room { Room }
 import ./things { Thing }
-import ./timeline { Timeline }
+import ./timeline { Timeline, goes_with_root }
 import ./undoing {
   spares_knitting_and_supper, spares_precious, spares_teapot, undoes_accidents, undone_after,
 }
@@ -118,6 +118,14 @@ pub fn Round.verdict(self) -> Verdict {
   // The help's answer never lets anyone down, and doing nothing never earns a star.
   claim if @rewound == @room.plan { result == :perfect }
   claim if @rewound.is_empty() { result == :caught }
+
+  prove every root in end {
+    every id in 0..past.size {
+      if stems_from(past, id, root) { end.has(id) }
+    }
+  } by {
+    goes_with_root(@timeline, id, root)
+  }
 
   judge(@timeline, @rewound.size, @room.plan.size)
 }

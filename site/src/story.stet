@@ -30,6 +30,16 @@ pub fn Story.add_keepsake(edit self, thing: Thing) {
   _ = @add(thing, :keepsake, lore.keepsake_of(thing))
 }
 
+// The knitting and the supper are always precious. Once the story is told, one that never came by
+// its keepsake gets its heart on the last step of its making.
+pub fn Story.prize_housework(edit self) {
+  for thing in [Thing.knitting, Thing.supper] {
+    if not @has_keepsake(thing) and @making_ids(thing).last() is some(made) {
+      @events[made].treasure = Text(lore.treasure_of(thing).0)
+    }
+  }
+}
+
 fn Story.making_ids(self, thing: Thing) -> List<Int> {
   events.history_of(@events, thing).filter(id => @events[id].kind == :making)
 }

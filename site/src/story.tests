@@ -16,9 +16,21 @@ test "the shoelaces share the cozy's past, if the cozy is in the room" {
   expect alone.events[2] == Event { ..laces, text: "Given new shoelaces", causes: [1] }
 }
 
-test "the finished teapot is precious, and no other making is" {
+test "as a story begins, the finished teapot is precious, and no other making is" {
   precious = Story(Thing.all).events.filter(event => event.is_precious())
   expect precious.map(event => event.text) == ["Glazed blue and fired"]
+}
+
+test "the knitting and the supper get a heart on their last step, unless they have a keepsake" {
+  (kept, step, keepsake) = each(
+    (Thing.knitting, "Simmered", "Knitted into Gran's birthday scarf"),
+    (Thing.supper, "Cast on to the needles", "Topped with dumplings"),
+  )
+  var story = Story([:knitting, :supper, :owl])
+  story.add_keepsake(kept)
+  story.prize_housework()
+  expect story.events.filter(event => event.is_precious()).map(event => event.text)
+    == [step, keepsake]
 }
 
 test "with everything in the room, every debt finds the step that it's owed to" {

@@ -32,6 +32,19 @@ pub fn Timeline.of(take events: List<Event>) -> Timeline? {
   Timeline { events, undone: [] }
 }
 
+// Whatever stems from an undone event has gone with it.
+pub proof fn goes_with_root(timeline: Timeline, id: Int, root: Int) {
+  require stems_from(timeline.events, id, root) and timeline.undone.has(root)
+  decreases id
+  claim timeline.undone.has(id)
+
+  prove every cause in timeline.events[id].causes {
+    if stems_from(timeline.events, cause, root) { timeline.undone.has(cause) }
+  } by {
+    goes_with_root(timeline, cause, root)
+  }
+}
+
 pub fn Timeline.stands(self, id: Int) -> Bool { not @undone.has(id) }
 
 // The newest event of this thing's that still stands, which is the next that the wand would undo.

@@ -1,3 +1,6 @@
+import ./condition { Condition }
+import ./dealer
+import ./evenings { Evening }
 import ./samples { dormouse, sewn, smashed, spun, tea_time }
 
 test "reaching a buried accident costs what lies on top of it" {
@@ -15,4 +18,29 @@ test "what's already undone isn't counted again" {
 test "the last rewind is told apart from those before it" {
   expect last_rewind(tea_time(), []) is none
   expect last_rewind(tea_time(), [:cozy, :cozy])?.undone == [sewn]
+}
+
+fn has_unmade_housework(start: Timeline, now: Timeline) -> Bool {
+  [Thing.knitting, Thing.supper].any(
+    thing => Condition.of(now, thing).made < Condition.of(start, thing).made
+  )
+}
+
+test "nobody who unmakes the knitting or the supper is told that nothing precious is lost" (
+  number: u8,
+  places: [u8; 20],
+) {
+  room = dealer.deal(each(Evening.monday, Evening.tuesday, Evening.thursday), number)
+  var now = copy room.start, rewound = List<Thing>()
+  for place in places {
+    thing = room.things[Int(place) % room.things.size]
+    id = now.latest(thing) else continue
+    foretold = rewinding_to(now, id)
+    now.rewind(thing)
+    rewound.push(thing)
+
+    expect last_rewind(room.start, rewound) == foretold
+    expect foretold.summary().contains("nothing precious")
+      == (foretold.treasures.is_empty() and not has_unmade_housework(room.start, now))
+  }
 }

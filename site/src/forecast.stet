@@ -3,7 +3,7 @@
 import ./events { Event }
 import ./things { Thing }
 import ./timeline { Timeline }
-import ./undoing { undone_after, undone_after_one }
+import ./undoing { spares_knitting_and_supper, undone_after, undone_after_one }
 import ./words
 
 pub data Outcome {
@@ -12,6 +12,8 @@ pub data Outcome {
   undone: List<Int>,
   accidents: Int,
   treasures: List<Text>,
+  // Whether any making of the knitting or the supper is undone by the end, perhaps from earlier.
+  is_housework_undone: Bool,
 }
 
 // It counts every accident, and names every treasure, among the events that it lists.
@@ -63,9 +65,10 @@ pub fn last_rewind(start: Timeline, rewound: [Thing]) -> Outcome? {
 }
 
 pub fn between(earlier: Timeline, later: Timeline, rewinds: Int) -> Outcome {
-  // It says that nothing precious is lost just when that's so.
+  // It names no treasure just when no heart is among its events.
   claim result.treasures.is_empty()
     == (every id in result.undone { later.events[id].treasure is none })
+  claim result.is_housework_undone == not spares_knitting_and_supper(later.events, later.undone)
 
   undone = later.undone[earlier.undone.size..]
   Outcome {
@@ -73,12 +76,14 @@ pub fn between(earlier: Timeline, later: Timeline, rewinds: Int) -> Outcome {
     undone,
     accidents: undone.count(id => later.events[id].is_accident()),
     treasures: undone.filter_map(id => later.events[id].treasure),
+    is_housework_undone: later.undone.any(id => later.events[id].is_housework()),
   }
 }
 
 // Such as "3 events, mending 2 accidents and losing nothing precious".
 pub fn Outcome.summary(self) -> Text {
   mended = if @accidents == 0 { "nothing" } else { @accidents.with_noun("accident", "accidents") }
-  lost = if @treasures.is_empty() { "nothing precious" } else { words.listed(@treasures) }
+  no_heart = if @is_housework_undone { "nothing else precious" } else { "nothing precious" }
+  lost = if @treasures.is_empty() { no_heart } else { words.listed(@treasures) }
   "{@undone.size.with_noun("event", "events")}, mending {mended} and losing {lost}"
 }

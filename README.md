@@ -12,14 +12,14 @@ only been tried in Chromium.
     stet prove          # proves the claims
     stet release        # writes the site to site/dist
 
-## Open questions
+## The owner's decisions
 
-- **Should the knitting and the supper always be precious?** They have a heart only where they came by
-  their scarf or dumplings. In about a third of the rooms after Monday, one is there without it, and
-  unmaking it counts as "losing nothing precious", though no answer asks for that. Marking them always
-  would change some 20,000 rooms whose addresses may have been shared.
-- **May an answer unmake other things?** About one in two hundred undoes a step in the making of
-  something that has no heart, and still earns three stars. Forbidding it would replace some rooms.
+- **The knitting and the supper are always precious.** The scarf or the dumplings have the only heart
+  where they're there, and otherwise it's on the casting on or the simmering. Losing it doesn't end
+  the round.
+- **An answer may unmake any other thing that has no heart.** Spotting that shortcut is part of the
+  puzzle.
+- **A room that's mended when the wizard arrives counts,** even with the button still held.
 
 ## How to play
 

@@ -16,6 +16,12 @@ test "opening the help lets go of the spell and stops the wizard" {
   expect undone_count(tab) == 0 and tab.texts(role(:timer)) == ["He's home in 18 s"]
 }
 
+test "the help says what may be unmade" {
+  tab = open_room(:monday, 1)
+  tab.click("How to play")
+  expect tab.has_text(role(:dialog), "You may unmake any other thing that has no heart")
+}
+
 test "following the answer earns three stars on the hardest evening" {
   set_time_limit(120s)
   tab = open_room(:sunday, 1)

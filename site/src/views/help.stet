@@ -29,6 +29,10 @@ pub view Help() {
       "You get a star for mending the room before the wizard is home, a second for sparing all "
       "that's precious, and a third for making par, the fewest rewinds that can do it."
     </p>
+    <p>
+      "The knitting and the supper are always precious. You may unmake any other thing that has no "
+      "heart, and spotting that shortcut is part of the puzzle."
+    </p>
     <details>
       <summary>"Stuck? Peek at the answer"</summary>
       <p id="answer">

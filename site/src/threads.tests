@@ -1,4 +1,5 @@
 import ./dealer
+import ./evenings { Evening }
 import ./things { Thing }
 import ./views/beads { Sort, sort_of }
 
@@ -23,6 +24,7 @@ table reach_of(sort: Sort) -> F64 {
 }
 
 const thread_reach = 2.25
+const arrow_reach = 9.6
 
 fn read_point(text: Str) -> Point {
   [x, y] = text.split(' ').list().filter_map(word => word.to_float()) else panic("it's two numbers")
@@ -65,4 +67,56 @@ test "a thread doesn't touch the moth's heart or the owl's accident in passing" 
   thread =
     try all.first_where(it => past[it.cause].text == cause and past[it.effect].thing == owner)
   for stroke in strokes(thread) { expect touched(room, thread, stroke, thread_reach) == [] }
+}
+
+// What would keep a player from following a thread to its own two beads, and to no others.
+fn fault_in(room: Room, thread: Thread) -> Text? {
+  drawn = strokes(thread)
+  points = drawn.flat_map(stroke => stroke)
+  if not touched(room, thread, points, thread_reach).is_empty() { return "touches another bead" }
+  if not points.all(
+    point => 0.0 < point.x < F64(layout.width) and 0.0 < point.y < F64(layout.height)
+  ) {
+    return "leaves the picture"
+  }
+
+  middles = layout.beads(room)
+  for (id, stroke) in [
+    (thread.cause, drawn[0]),
+    (thread.effect, drawn[drawn.size - 1].reversed()),
+  ] {
+    rim = reach_of(sort_of(room.start.events[id]))
+    if stroke[0].distance_to(middles[id]) > 0.1 { return "misses its own bead" }
+    if stroke.all(point => point.distance_to(middles[id]) < rim + 3.0) {
+      return "hides under its own bead"
+    }
+  }
+
+  // That's about the width of two beads.
+  for at in 1..drawn.size {
+    if drawn[at - 1].all(point => point.distance_to(drawn[at][0]) > 80.0) {
+      return "breaks off for too long"
+    }
+  }
+
+  arrow = read_point(thread.arrow().replace("translate(", "").cut(')').0)
+  if not touched(room, thread, [arrow], arrow_reach).is_empty() {
+    return "has its arrowhead on another bead"
+  }
+
+  if points.all(point => point.distance_to(arrow) > 4.0) { return "has a loose arrowhead" }
+  if arrow.distance_to(middles[thread.cause]) < 20.0 { return "has a hidden arrowhead" }
+  none
+}
+
+fn faults_in(evening: Evening, number: Int) -> List<Text> {
+  room = dealer.deal(evening, number)
+  threads_of(room).filter_map(
+    thread => fault_in(room, thread)
+      .map(fault => "room {number}'s thread {thread.cause}-{thread.effect} {fault}")
+  )
+}
+
+test "every thread can be followed from end to end, and touches only its own two beads" {
+  expect faults_in(each(Evening.all), each(1..=20)) == []
 }

@@ -3,7 +3,8 @@ import ./evenings { Evening }
 import ./things { Thing }
 import ./views/beads { Sort, sort_of }
 
-const row = [Point { x: 0.0, y: 0.0 }, Point { x: 100.0, y: 0.0 }, Point { x: 200.0, y: 0.0 }]
+const row =
+  List.filled_by(3, n => Disc { middle: Point { x: 100.0 * F64(n), y: 0.0 }, radius: 15.0 })
 
 test "a thread runs straight when nothing is in the way, and points at the effect" {
   expect route(row, 0, 1).path() == "M0.0 0.0Q50.0 0.0 100.0 0.0"
@@ -12,7 +13,16 @@ test "a thread runs straight when nothing is in the way, and points at the effec
 }
 
 test "a thread bows just enough to clear a bead" {
-  expect route(row, 0, 2).point_at(0.5).text() == "100.0 28.0"
+  expect route(row, 0, 2).curve.point_at(0.5).text() == "100.0 28.0"
+}
+
+test "a thread breaks off on either side of a bead that it can't go round" {
+  thread = route([row[0], Disc { ..row[1], radius: 60.0 }, row[2]], 0, 2)
+  drawn = strokes(thread)
+  expect drawn.size == 2
+  for edge in [try drawn[0].last(), drawn[1][0]] {
+    expect 65.0 <= edge.distance_to(row[1].middle) <= 67.0
+  }
 }
 
 // How far each shape reaches, with its outline, worked out from the drawings in views/.

@@ -9,6 +9,7 @@ pub fn sort_of(event: Event) -> Sort {
   if event.kind == :mischief { :mischief } else { :making }
 }
 
+// Threads keep clear of these by `layout.bead_radius`, which has to cover each of them.
 pub view Shape(sort: Sort) {
   <g class="shape {sort.name}">
     match sort {

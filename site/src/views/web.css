@@ -28,7 +28,7 @@
 
 .arrow { fill: currentColor; }
 
-/* A thread burns away like a fuse, from its cause to its effect. */
+/* Each piece of a thread burns away like a fuse, from its cause to its effect. */
 .cut .line {
   stroke: var(--spell);
   stroke-width: 4;

@@ -1,4 +1,4 @@
-import test_tabs { BrowserTab, css, wait }
+import test_tabs { BrowserTab, css, open_blank_tab, wait }
 
 import ./player { open_room, rewind, undone_count }
 
@@ -66,5 +66,35 @@ test "upright or on its side, a screen shows the room with the button, and then 
         expect fit_together(tab, css(".stage"), css(companion), height)
       }
     }
+  }
+}
+
+// The screen has its size before the page loads.
+fn open_on_screen(address: Str, width: Int, height: Int) -> BrowserTab {
+  tab = open_blank_tab()
+  tab.resize(width, height)
+  tab.set_frame_rate(20)
+  tab.store(:local, "is_muted", "true")
+  tab.visit(address)
+  tab
+}
+
+// The parts of the game that aren't wholly on the screen, as it's scrolled now.
+fn out_of_sight(tab: BrowserTab, width: Int, height: Int) -> List<Text> {
+  parts: List<Text> = [".stage", "#hold"]
+  parts.filter(part => {
+    box = tab.bounding_box(css(part))
+    box.x < 0.0 or box.y < 0.0 or box.x + box.width > F64(width) or box.y + box.height > F64(height)
+  })
+}
+
+test "a phone on its side opens with the room and the button in sight, and so does each new round" {
+  set_time_limit(120s)
+  (width, height) = each((844, 390), (568, 320))
+  tab = open_on_screen("/?evening=sunday&room=42", width, height)
+  expect out_of_sight(tab, width, height) == []
+  for control in ["Restart", "New room"] {
+    tab.click(control)
+    expect out_of_sight(tab, width, height) == []
   }
 }

@@ -98,3 +98,38 @@ test "a phone on its side opens with the room and the button in sight, and so do
     expect out_of_sight(tab, width, height) == []
   }
 }
+
+test "on any screen, however a room begins, it and the button are in sight" {
+  set_time_limit(180s)
+  (width, height) = each((568, 320), (897, 512), (897, 513), (667, 545), (320, 568), (1280, 800))
+  tab = open_on_screen("/?evening=monday&room=1", width, height)
+  expect out_of_sight(tab, width, height) == []
+  for control in ["Try again", "On to Tuesday"] {
+    rewind(tab, "Cozy")
+    tab.focus(control)
+    scroll_to_histories(tab)
+    tab.press("enter")
+    expect out_of_sight(tab, width, height) == []
+  }
+
+  for control in ["Sunday, 0 of 3 stars", "Restart", "New room"] {
+    tab.focus(control)
+    scroll_to_histories(tab)
+    tab.press("enter")
+    expect out_of_sight(tab, width, height) == []
+  }
+
+  scroll_to_histories(tab)
+  tab.reload()
+  expect out_of_sight(tab, width, height) == []
+}
+
+fn scroll_to_histories(tab: BrowserTab) { tab.hover(css(".histories li:last-child")) }
+
+test "a screen that has room for everything isn't scrolled" {
+  set_time_limit(120s)
+  (width, height) = each((390, 800), (1280, 800))
+  tab = open_on_screen("/?evening=sunday&room=42", width, height)
+  tab.click("Restart")
+  expect tab.bounding_box(css(".page")).y == 0.0
+}

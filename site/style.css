@@ -22,6 +22,8 @@ html, body {
   color: var(--paper);
 }
 
+html { scroll-padding-block: 0.5rem; }
+
 .panel {
   display: grid;
   gap: 0.5rem;

@@ -20,6 +20,7 @@ pub var chosen = opening_choice()
 pub var current = new_round(@chosen)
 pub var is_reading_help = false
 var grips: List<Grip> = []
+var rounds_begun = 1
 
 // The round changes at every frame. Views that read just these parts are redrawn far less often.
 pub live room = @current.room
@@ -55,6 +56,16 @@ fn begin(take fresh: Round) {
   @current = fresh
   @grips.clear()
   inspection.look_at_thing(:teapot)
+  @rounds_begun += 1
+}
+
+// The first press starts the clock, so on a short screen the wand has to be brought into sight.
+task show_room_and_button {
+  restart on @rounds_begun
+
+  await next_draw()
+  Window.scroll_into_view("hold")
+  Window.scroll_into_view("stage")
 }
 
 task show_room_in_address {

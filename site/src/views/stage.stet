@@ -12,6 +12,7 @@ import ./web { Web }
 
 pub view Stage() {
   <svg
+    id="stage"
     class="stage"
     viewBox="0 0 {layout.width} {layout.height}"
     role="img"

@@ -5,6 +5,7 @@ import ./dealer
 import ./game
 import ./room { Room }
 import ./sound
+import ./speaker { Speaker, WebAudio }
 import ./views/caption { Caption }
 import ./views/controls { HoldButton }
 import ./views/ending
@@ -13,6 +14,8 @@ import ./views/histories { Histories }
 import ./views/ledger { Ledger }
 import ./views/stage { Stage }
 import ./views/week { Briefing, Week }
+
+with Speaker = WebAudio {}
 
 // Every room that's played comes from the dealer, whose par is proved to be the least.
 claim never uses Room.of except [dealer.deal]

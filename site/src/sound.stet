@@ -1,16 +1,13 @@
 // The game's chimes.
-import browser
 import storage
 
 import ./game
+import ./speaker { Speaker }
 
 const middle_c = 261.63
 
 live saved = storage.slot("is_muted", false)
 pub live is_muted = @saved.value
-
-// A browser allows sound only after a press, so this is made for the first note.
-var audio: AudioContext? = none
 
 pub fn toggle() { @saved.set(not @is_muted) }
 
@@ -36,18 +33,5 @@ task play_verdict {
 
 fn chime(semitones: Int, delay_seconds: F64) {
   if @is_muted { return }
-  if @audio is none and window.supports("AudioContext") { @audio = AudioContext() }
-  context = @audio else return
-
-  start = context.current_time + delay_seconds
-  frequency = middle_c * (F64(semitones) / 12.0).exp2()
-  tone = OscillatorNode(context, frequency: frequency, type: :triangle)
-  volume = GainNode(context, gain: 0.0)
-  volume.gain.set_value_at_time(0.001, start)
-  volume.gain.exponential_ramp_to_value_at_time(0.1, start + 0.03)
-  volume.gain.exponential_ramp_to_value_at_time(0.001, start + 0.6)
-  tone.connect(volume)
-  volume.connect(context.destination)
-  tone.start(start)
-  tone.stop(start + 0.6)
+  Speaker.ring(middle_c * (F64(semitones) / 12.0).exp2(), delay_seconds)
 }

@@ -1,0 +1,31 @@
+// The browser's sound. It's behind a port so that a test can listen.
+import browser
+
+pub port Speaker {
+  ring(frequency: F64, delay_seconds: F64)
+}
+
+// A browser allows sound only after a press, so this is made for the first note.
+var audio: AudioContext? = none
+
+pub data WebAudio {}
+
+pub WebAudio is Speaker {
+  fn ring(self, frequency: F64, delay_seconds: F64) { play_note(frequency, delay_seconds) }
+}
+
+fn play_note(frequency: F64, delay_seconds: F64) {
+  if @audio is none and window.supports("AudioContext") { @audio = AudioContext() }
+  context = @audio else return
+
+  start = context.current_time + delay_seconds
+  tone = OscillatorNode(context, frequency: frequency, type: :triangle)
+  volume = GainNode(context, gain: 0.0)
+  volume.gain.set_value_at_time(0.001, start)
+  volume.gain.exponential_ramp_to_value_at_time(0.1, start + 0.03)
+  volume.gain.exponential_ramp_to_value_at_time(0.001, start + 0.6)
+  tone.connect(volume)
+  volume.connect(context.destination)
+  tone.start(start)
+  tone.stop(start + 0.6)
+}

@@ -20,6 +20,9 @@ with Speaker = WebAudio {}
 // Every room that's played comes from the dealer, whose par is proved to be the least.
 claim never uses Room.of except [dealer.deal]
 
+// Every note goes through the one function that's proved not to leave it waiting.
+claim never uses Speaker.ring except [sound.chime]
+
 view Page() {
   <div class="page dark" on.keydown={controls.key_down(event)} on.keyup={controls.key_up(event)}>
     <header>

@@ -31,7 +31,10 @@ task play_verdict {
   for at, semitones in tune { chime(semitones, 0.6 + 0.16 * F64(at)) }
 }
 
-fn chime(semitones: Int, delay_seconds: F64) {
+pub fn chime(semitones: Int, delay_seconds: F64) {
+  // No chime is left waiting for the speaker to wake.
+  claim before Speaker.ring(_, _) { last Speaker.is_awake() returned true }
+
   if @is_muted { return }
   Speaker.ring(middle_c * (F64(semitones) / 12.0).exp2(), delay_seconds)
 }

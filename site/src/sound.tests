@@ -18,9 +18,9 @@ fn FakeSpeaker.wake(edit self) {
   if @is_allowed and @wakes_at is none { @wakes_at = Clock.now() + 100ms }
 }
 
-fn FakeSpeaker.is_awake(self) -> Bool { @wakes_at is some(moment) and moment <= Clock.now() }
-
 FakeSpeaker is Speaker {
+  fn is_awake(self) -> Bool { @wakes_at is some(moment) and moment <= Clock.now() }
+
   fn ring(edit self, _frequency: F64, _delay_seconds: F64) {
     @wake()
     if @is_awake() { @on_time += 1 } else { @kept_back += 1 }
@@ -59,4 +59,32 @@ test "if the first touch is a hold, the second rewind sounds only its own chimes
   rewind_once(tab, "Owl", :finger)
   expect 0 < first < undone_count(tab)
   expect Speaker.kept_back == 0 and Speaker.on_time == undone_count(tab) - first
+}
+
+// The rewind has three notes, and the tune for three stars has four.
+test "a visit's first round sounds every chime that it can, and no other" {
+  set_time_limit(120s)
+  (input, notes) = each((Input.space, 7), (Input.finger, 4))
+  tab = open_with_sound(:monday, 1)
+  rewind_once(tab, "Cozy", input)
+  wait(1s)
+  expect Speaker.kept_back == 0 and Speaker.on_time == notes
+}
+
+test "chimes are dropped while the browser has stopped the sound, and sound again afterward" {
+  set_time_limit(120s)
+  tab = open_with_sound(:monday, 1)
+  rewind_once(tab, "Knitting", :space)
+  Speaker.is_allowed = false
+  Speaker.wakes_at = none
+  rewind_once(tab, "Teapot", :finger)
+  rewind_once(tab, "Boots", :finger)
+  expect Speaker.kept_back == 0 and Speaker.on_time == 2
+}
+
+test "a muted game leaves the speaker alone" {
+  tab = open_room(:monday, 1)
+  rewind_once(tab, "Cozy", :space)
+  wait(1s)
+  expect Speaker.wakes_at is none
 }

@@ -2,6 +2,9 @@
 import browser
 
 pub port Speaker {
+  is_awake() -> Bool
+
+  // A speaker that isn't awake would keep the note back, and play it late.
   ring(frequency: F64, delay_seconds: F64)
 }
 
@@ -11,6 +14,7 @@ var audio: AudioContext? = none
 pub data WebAudio {}
 
 pub WebAudio is Speaker {
+  fn is_awake(self) -> Bool { speaker.audio is some(context) and context.state == :running }
   fn ring(self, frequency: F64, delay_seconds: F64) { play_note(frequency, delay_seconds) }
 }
 

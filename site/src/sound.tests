@@ -14,11 +14,11 @@ shared type FakeSpeaker {
   kept_back: Int = 0,
 }
 
-fn FakeSpeaker.wake(edit self) {
-  if @is_allowed and @wakes_at is none { @wakes_at = Clock.now() + 100ms }
-}
-
 FakeSpeaker is Speaker {
+  fn wake(edit self) {
+    if @is_allowed and @wakes_at is none { @wakes_at = Clock.now() + 100ms }
+  }
+
   fn is_awake(self) -> Bool { @wakes_at is some(moment) and moment <= Clock.now() }
 
   fn ring(edit self, _frequency: F64, _delay_seconds: F64) {
@@ -67,7 +67,9 @@ test "a visit's first round sounds every chime that it can, and no other" {
   (input, notes) = each((Input.space, 7), (Input.finger, 4))
   tab = open_with_sound(:monday, 1)
   rewind_once(tab, "Cozy", input)
-  wait(1s)
+
+  // In Chromium, the fake's clock only moves between waits.
+  for _ in 0..10 { wait(100ms) }
   expect Speaker.kept_back == 0 and Speaker.on_time == notes
 }
 

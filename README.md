@@ -59,6 +59,8 @@ These are proved, for any history and any rewinds. The claims rest on undoing.st
   precious is lost too, and a third if it also made par. That holds even if the button is still down
   when the wizard arrives. Making the rewinds in the room's answer earns all three (round.stet and
   verdict.stet).
+- Nobody who has undone any step in the making of the knitting or the supper gets more than one star
+  (round.stet).
 - Recording a round never lowers a best score, or changes another evening's. A saved score that no
   round could earn counts as none (progress.stet).
 - A forecast lists just the events that its rewinds would undo, and the report of a rewind just those
@@ -69,6 +71,7 @@ These are checked whenever a room is made, and the proof says that no room exist
 
 - **Every room can be mended without touching the events marked as precious.** Each room carries a
   list of rewinds that does so, and that doesn't unmake the teapot, the knitting or the supper.
+- Each step in the making of the knitting or the supper has that thing's heart, or leads to it.
 - It has a smashed teapot and something precious. Its shelves hold each thing that has a history,
   once, and nothing else.
 
@@ -76,9 +79,15 @@ The proofs are about calls that return, and they stop where the page begins. The
 
 - That dealing always ends, and that an address opens the room that it always has, apart from its
   wording. The tests have fingerprints of 40 rooms of each evening, and open one of each on the page.
-  `slow/every_room.sh` compares all 69,993, which takes about ten minutes.
+  `slow/every_room.sh` compares all 69,993, which takes up to half an hour.
 - That a story's causes and hearts are the ones that its words tell of. To the proofs, an event
-  depends on whatever is listed as its causes, and is precious if it's marked.
+  depends on whatever is listed as its causes, and is precious if it's marked. Each piece of mischief
+  is tried as the cause of more mischief, an accident and a lucky keepsake, for every thing.
+- That once the knitting or the supper has been unmade at all, no forecast or report says "losing
+  nothing precious". If no further heart goes, it says "nothing else precious".
+- That a thread and its arrowhead touch only the thread's own two beads, and that both of its ends
+  show. Where no bow gets round, it breaks off on either side of a bead, or passes behind the
+  apprentice. The tests try 20 rooms of each evening, and `slow/every_thread.sh` tries them all.
 - How the wand swings, and so which thing it points at.
 - That a player who's a fifth of a second slow can follow a room's answer before the wizard is home.
   That's tried on eight rooms of each evening, and a single step is tried from all along the swing.
@@ -86,14 +95,16 @@ The proofs are about calls that return, and they stop where the page begins. The
   and touch, the pause for the help or a hidden tab, and saving, from two tabs at once too. If two
   keys or fingers hold the button, the spell lasts until both let go.
 - What the page shows: the beads, threads, counts and endings, and a forecast's wording. The room and
-  the button fit together on screens from 320 by 568 up, either way round.
+  the button fit together on screens from 320 by 568 up, either way round. As the page opens and as
+  each round begins, it scrolls just far enough to show them both.
+- That a chime that can't sound when it's due is dropped, and that the others do sound. It's proved
+  that a note is only played once the speaker has said that it's awake (sound.stet). The tests listen
+  to a fake speaker, and none can observe what the browser's own does (speaker.stet).
 - That a held Enter doesn't dismiss the verdict. Stet sees to that itself, so there's no code for it.
 
 The drawings and the wording of the stories were checked by eye. The chimes play without error in a
-test, but nobody has listened to them. If a visit's very first touch is a hold, the browser keeps its
-chimes back until the next ones play. In a crowded room a thread can run under a bead that it isn't
-tied to, and a forecast tells them apart. Timing the wand takes sight, so the game can't be played
-with a screen reader alone.
+test, but nobody has listened to them. Timing the wand takes sight, so the game can't be played with
+a screen reader alone.
 
 ## Where things are
 
@@ -105,7 +116,7 @@ All of the code is in site/src.
 | undoing, distance | Definitions and lemmas for the proofs, which never run |
 | things, lore, mischief, story, evenings, solver, dealer | How rooms are invented |
 | choice, condition, forecast, layout, threads, remarks, words | Plain functions that work out what to show |
-| game, inspection, sound | The page's state |
+| game, inspection, sound, speaker | The page's state, and its chimes |
 | app, views/, art/ | The views and the drawings |
 
 It uses Stet's look, icons, dialog and tabs, and leaves out these parts that might have fitted:

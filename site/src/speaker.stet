@@ -26,6 +26,7 @@ action resume() {
 
   if @audio is none and window.supports("AudioContext") { @audio = AudioContext() }
   context = @audio else return
+
   // A speaker that can't be woken stays asleep, and the game goes on without it.
   await context.resume() catch _ { return }
 }

@@ -31,10 +31,39 @@ only been tried in Chromium.
   open or the tab is hidden.
 - **Earn a star** for mending the room, a second for losing nothing precious, and a third for using
   the fewest rewinds. Turning the teapot back into clay doesn't count as mending it.
+- **The wizard notices what you unmade.** After a round that earns a star, the result lists each thing
+  that has any making undone, from left to right. With two or three stars, he remarks on the first.
+  It costs no star.
 
-There are seven evenings, each with 9,999 numbered rooms that are generated from twelve things. The
-address names the room, so you can send it to a friend, and the help has its answer. Your best stars
-are kept in the browser. Outside the help, Space only ever casts, so press other buttons with Enter.
+There are seven evenings and three nights, each with 9,999 numbered rooms that are generated from
+twelve things. The address names the room, so you can send it to a friend, and the help has its
+answer. Your best stars are kept in the browser, and a bare address opens the first of the ten that
+has none, or else Dawn. Outside the help, Space only ever casts, so press other buttons with Enter.
+
+## The nights
+
+At night, the trouble was made in. A **flaw** is a step in a thing's making that went wrong, and that
+led to an accident, directly or through mischief. It's no accident itself, so it may still stand in a
+mended room. A thing has one flaw at most, and a thing with a heart has none.
+
+A step is **shared** if a heart on another thing depends on it with no mischief in between. The two
+kinds of flaw look alike:
+
+- One that **must go** is undone by every way of earning two stars. The step just before it is shared,
+  so one rewind too many loses a heart.
+- One that **must stay** is shared itself, so its trouble has to be cut further down.
+
+| Night | Things | Par | Flaws |
+|-|-|-|-|
+| Dusk | 6 | 3 | One that must go |
+| Midnight | 7 | 4 | One that must go, and one that must stay |
+| Dawn | 7 | 4 | As at Midnight, with a lure |
+
+**The lure:** of the beads whose forecast at the start loses nothing precious, take those that mend the
+most accidents per rewind. Rewinding to any of them first puts par out of reach.
+
+The nights are open from the start, and the wand swings at Friday's pace. They have shared pasts that
+the week doesn't, since the week's addresses have to open the rooms that they always have.
 
 ## The rules that it keeps
 

@@ -74,6 +74,24 @@ pub table origin_of(thing: Thing) -> Str {
   :frog       => "a prince"
 }
 
+// What a thing is while only the first `made` steps of its making stand, and it isn't finished.
+pub table unfinished(thing: Thing, made: Int) -> Str {
+  _           | 0 => origin_of(thing)
+  :teapot     | _ => "a pot of wet clay"
+  :cozy       | 1 => "a ball of yarn"
+  :cozy       | _ => "a striped square"
+  :knitting   | _ => "a basket of yarn"
+  :boots      | _ => "a pair of soles"
+  :candle     | _ => "a wick that was never lit"
+  :supper     | _ => "a pot of raw pumpkin"
+  :cat        | _ => "a skinny stray"
+  :owl        | _ => "a chick"
+  :spellbook  | _ => "a pile of blank paper"
+  :broom      | _ => "a bundle of twigs"
+  :moonflower | _ => "a seedling"
+  :frog       | _ => "a tadpole"
+}
+
 pub fn keepsake_of(thing: Thing) -> Step {
   match thing {
     :teapot => step("Lent its saucer to a dormouse")

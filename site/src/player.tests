@@ -34,5 +34,5 @@ pub fn undone_count(tab: BrowserTab) -> Int { tab.count(css(".bead.undone")) }
 
 pub fn result_of(tab: BrowserTab) -> Text {
   stars = tab.attribute(css(".result .stars"), "aria-label") else "no stars"
-  "{stars}. {tab.texts(css(".result h2, .result p")).join(". ")}"
+  "{stars}. {tab.texts(css(".result h2, .result .explanation")).join(". ")}"
 }

@@ -1,6 +1,9 @@
 // What's said at the end of a round.
+import ./condition { Condition }
 import ./forecast
+import ./lore
 import ./round { Round }
+import ./things { Thing }
 import ./verdict { Verdict }
 import ./words
 
@@ -23,7 +26,26 @@ pub fn explanation(played: Round) -> Text {
   }
 }
 
+// The things that have any making undone, from left to right.
+fn unmade_things(played: Round) -> List<Thing> {
+  past = played.timeline.events
+  played.room.things.filter(
+    thing => played.timeline.undone.any(id => past[id].thing == thing and past[id].kind == :making)
+  )
+}
+
+pub fn to_make_again(played: Round) -> Text? {
+  unmade = unmade_things(played)
+  if played.verdict().stars == 0 or unmade.is_empty() { return none }
+  "To make again: {words.listed(unmade.map(thing => "the {thing.name}"))}."
+}
+
 pub fn wizards_greeting(played: Round) -> Text {
+  if played.verdict().stars >= 2 and unmade_things(played).first() is some(thing) {
+    found = lore.unfinished(thing, Condition.of(played.timeline, thing).made)
+    return "How odd. Where I left the {thing.name}, there's {found}."
+  }
+
   match played.verdict() {
     :no_teapot => "Why is there wet clay where my teapot used to be?"
     :caught => "Put. The wand. Down."

@@ -22,7 +22,8 @@ pub view Result() {
     <span class="score"><Stars count={@given.stars}/></span>
     <div class="words" role="alert">
       <h2>{remarks.headline(@given)}</h2>
-      <p>{remarks.explanation(game.current)}</p>
+      <p class="explanation">{remarks.explanation(game.current)}</p>
+      if remarks.to_make_again(game.current) is some(sentence) { <p id="unmade">{sentence}</p> }
     </div>
     <div class="row">
       <button class.primary={not @is_won} autofocus={not @is_won} on.click={game.start_over()}>

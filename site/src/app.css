@@ -100,5 +100,6 @@ aside {
   .console {
     flex-direction: column;
     align-items: stretch;
+    gap: 0.5rem;
   }
 }

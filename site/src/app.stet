@@ -11,7 +11,7 @@ import ./views/controls { HoldButton }
 import ./views/ending
 import ./views/help { Help }
 import ./views/histories { Histories }
-import ./views/ledger { Ledger }
+import ./views/ledger { Figures, Ledger }
 import ./views/stage { Stage }
 import ./views/week { Briefing, Week }
 
@@ -50,6 +50,7 @@ view Page() {
           if game.phase == :over {
             <ending.Result/>
           } else {
+            if ledger.are_figures_by_button { <Figures/> }
             <HoldButton/>
             <Caption/>
           }

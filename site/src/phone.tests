@@ -1,6 +1,6 @@
-import test_tabs { BrowserTab, css, open_blank_tab, wait }
+import test_tabs { BrowserTab, css, open_blank_tab, role, wait }
 
-import ./player { open_room, rewind, undone_count }
+import ./player { open_room, result_of, rewind, undone_count }
 
 with test_tabs
 
@@ -81,7 +81,8 @@ fn open_on_screen(address: Str, width: Int, height: Int) -> BrowserTab {
 
 // The parts of the game that aren't wholly on the screen, as it's scrolled now.
 fn out_of_sight(tab: BrowserTab, width: Int, height: Int) -> List<Text> {
-  parts: List<Text> = [".stage", "#hold"]
+  var parts: List<Text> = [".stage", "#hold"]
+  if height < width and height <= 512 { parts += ["[role=timer]", "#rewinds"] }
   parts.filter(part => {
     box = tab.bounding_box(css(part))
     box.x < 0.0 or box.y < 0.0 or box.x + box.width > F64(width) or box.y + box.height > F64(height)
@@ -96,6 +97,32 @@ test "a phone on its side opens with the room and the button in sight, and so do
   for control in ["Restart", "New room"] {
     tab.click(control)
     expect out_of_sight(tab, width, height) == []
+  }
+}
+
+test "a phone on its side shows the seconds left, the rewinds and par all through a round" {
+  set_time_limit(180s)
+  (width, height) = each((844, 390), (568, 320))
+  tab = open_on_screen("/?evening=sunday&room=42", width, height)
+  for at, label in ["Cat", "Cat", "Supper", "Supper"] {
+    rewind(tab, label)
+    expect out_of_sight(tab, width, height) == []
+    expect tab.texts(css("#rewinds")) == ["{(at + 1).with_noun("rewind", "rewinds")}, par 5"]
+    expect tab.texts(role(:timer))[0].starts_with("He's home in ")
+  }
+
+  rewind(tab, "Candle")
+  expect result_of(tab).starts_with("3 of 3 stars.")
+  expect tab.texts(css("#rewinds")) == ["5 rewinds, par 5"]
+}
+
+test "the clock goes beside the button when the phone is turned, and back again" {
+  set_time_limit(120s)
+  tab = open_on_screen("/?evening=monday&room=1", 390, 844)
+  for (width, height, home) in [(844, 390, ".console"), (390, 844, ".panel")] {
+    tab.resize(width, height)
+    expect tab.count(role(:timer)) == 1
+    expect tab.texts(css("{home} [role=timer]")) == ["The wizard is 20 s away"]
   }
 }
 

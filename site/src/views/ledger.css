@@ -13,6 +13,9 @@
 .figures {
   display: flex;
   justify-content: space-between;
+  margin: 0;
+  font-size: 0.9rem;
+  line-height: 1.35;
   font-variant-numeric: tabular-nums;
 }
 

@@ -94,6 +94,18 @@ test "a thread joins each cause to its effect, and is cut when the effect is und
   expect tab.count(css(".cut")) == 1 and tab.count(css("#thread-14-16.cut")) == 1
 }
 
+test "each thread lies on a casing of its own, and its arrowhead lies over all the threads" {
+  tab = open_room(:monday, 1)
+  for thread in ["#thread-14-15", "#thread-14-16"] {
+    expect tab.attribute(css("{thread} > .casing:first-child"), "d")
+      == tab.attribute(css("{thread} > .line:last-child"), "d")
+  }
+
+  expect tab.count(css(".thread ~ .arrowhead")) == 5 and tab.count(css(".arrowhead ~ .thread")) == 0
+  rewind(tab, "Supper")
+  expect tab.count(css(".arrowhead")) == 4 and tab.count(css(".arrowhead.trouble")) == 1
+}
+
 fn bead_position(tab: BrowserTab, id: Int) -> Text {
   transform = tab.attribute(css("#bead-{id}"), "transform") else panic("every bead has a place")
   transform.replace("translate(", "").replace(")", "")

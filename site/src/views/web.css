@@ -5,20 +5,20 @@
   stroke-linecap: round;
 }
 
-.thread {
+.dyed {
   color: var(--making);
   stroke-width: 1.6;
   opacity: 0.5;
   pointer-events: none;
 }
 
-.thread.trouble {
+.dyed.trouble {
   color: var(--accident);
   stroke-width: 2.6;
-  opacity: 0.9;
+  opacity: 1;
 }
 
-.thread.lucky { color: var(--precious); }
+.dyed.lucky { color: var(--precious); }
 
 .line {
   fill: none;
@@ -27,6 +27,22 @@
 }
 
 .arrow { fill: currentColor; }
+.casing { fill: none; }
+
+/* A dark edge on each side of a thread breaks the ones that it passes over. */
+.trouble:not(.cut) .casing {
+  stroke: var(--night);
+  stroke-width: 7.5;
+}
+
+.trouble.doomed .casing { stroke-width: 9.5; }
+
+.trouble .arrow {
+  stroke: var(--night);
+  stroke-width: 2;
+  stroke-linejoin: round;
+  paint-order: stroke;
+}
 
 /* Each piece of a thread burns away like a fuse, from its cause to its effect. */
 .cut .line {
@@ -35,8 +51,6 @@
   stroke-dashoffset: -1.01;
   transition: stroke-dashoffset 0.7s ease-in;
 }
-
-.cut .arrow { display: none; }
 
 .ghost {
   fill: none;
@@ -68,11 +82,11 @@
 .doomed .reach { fill: #7df3e166; }
 .doomed.dear .reach { fill: #ff5d73b3; }
 
-.thread.doomed {
+.dyed.doomed {
   stroke-width: 4.5;
   opacity: 1;
 }
 
 /* While a forecast is showing, all that it leaves alone steps back. */
 .forecasting .bead:not(.doomed) { opacity: 0.4; }
-.forecasting .thread:not(.doomed) { opacity: 0.15; }
+.forecasting .dyed:not(.doomed) { opacity: 0.15; }

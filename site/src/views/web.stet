@@ -26,6 +26,7 @@ pub view Web() {
   <g class.forecasting={inspection.event_id is not none and not @doomed.is_empty()}>
     for thing in game.room.things { <Lane thing={thing}/> }
     for at, thread in @all_threads key at { <Strand thread={thread}/> }
+    for at, thread in @all_threads key at { <Arrowhead thread={thread}/> }
     for id in 0..game.timeline.events.size { <Bead id={id}/> }
     if @next_to_go is some(id) { <Charge id={id}/> }
   </g>
@@ -39,19 +40,35 @@ view Lane(thing: Thing) {
 }
 
 view Strand(thread: Thread) {
+  <Dyed thread={thread} class="thread" id="thread-{thread.cause}-{thread.effect}">
+    <path class="casing" d={thread.path()}/>
+    <path class="line" d={thread.path()} pathLength="1"/>
+  </Dyed>
+}
+
+// These are drawn after all of the threads, so that one that passes over can't hide them.
+view Arrowhead(thread: Thread) {
+  if game.timeline.stands(thread.effect) {
+    <Dyed thread={thread} class="arrowhead">
+      <path class="arrow" d="M7 0L-7 6.5L-4 0L-7-6.5Z" transform={thread.arrow()}/>
+    </Dyed>
+  }
+}
+
+// Gives a part of a thread the thread's color and state.
+view Dyed(thread: Thread, children: view(), ...g) {
   live cause = game.room.start.events[thread.cause]
   live effect = game.room.start.events[thread.effect]
 
   <g
-    class="thread"
-    id="thread-{thread.cause}-{thread.effect}"
+    class="dyed"
     class.trouble={@cause.kind == :mischief}
     class.lucky={@cause.kind == :mischief and @effect.is_precious()}
     class.doomed={@doomed.has(thread.cause) and @doomed.has(thread.effect)}
     class.cut={not game.timeline.stands(thread.effect)}
+    ...
   >
-    <path class="line" d={thread.path()} pathLength="1"/>
-    <path class="arrow" d="M7 0L-7 6.5L-4 0L-7-6.5Z" transform={thread.arrow()}/>
+    children()
   </g>
 }
 

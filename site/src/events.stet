@@ -14,6 +14,8 @@ pub data Event {
   causes: List<Int> = [],
   // An event is marked as precious by naming what would be lost with it, such as "the shoelaces".
   treasure: Text? = none,
+  // A flaw is a step in a thing's making that went wrong.
+  is_flaw: Bool = false,
 }
 
 pub fn Event.is_accident(self) -> Bool { @kind is :accident(_) }

@@ -1,5 +1,6 @@
 // A room that's fit to be played.
 import ./events { Event, fallout, stems_from }
+import ./flaws { has_fair_flaws }
 import ./things { Thing }
 import ./timeline { Timeline }
 import ./undoing { puts_right, spares_knitting_and_supper, spares_teapot, undone_after }
@@ -14,6 +15,7 @@ pub type Room {
   claim @things.size > 0 and @start.undone.is_empty()
   claim is_shelved(@things, @start.events) and has_stakes(@start.events)
   claim prizes_knitting_and_supper(@start.events)
+  claim has_fair_flaws(@start.events)
   // Every room can be mended without touching the events marked as precious.
   claim puts_right(@start.events, [], @plan)
   // No room is won by doing nothing, and no plan loses the round by unmaking the teapot.
@@ -72,6 +74,7 @@ pub fn Room.of(take things: List<Thing>, take start: Timeline, take plan: List<T
     if event.is_housework() and not leads_to_own_heart(past, step) { return none }
   }
 
+  if not flaws.are_fair(past) { return none }
   if not plan.all(thing => things.has(thing)) { return none }
   end = start.after(plan)
   if not (end.is_mended() and end.is_unspoiled() and has_teapot(end)) { return none }

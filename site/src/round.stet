@@ -1,5 +1,6 @@
 // One attempt at a room: the wand, the button and the wizard's walk home.
 import ./events { Event, stems_from }
+import ./flaws { is_shared }
 import ./room { Room }
 import ./things { Thing }
 import ./timeline { Timeline, goes_with_root }
@@ -115,6 +116,14 @@ pub fn Round.verdict(self) -> Verdict {
   // Whichever events have the hearts, unmaking the knitting or the supper costs two stars.
   claim if not spares_knitting_and_supper(past, end) { result.stars <= 1 }
 
+  // Nobody earns two stars without undoing the flaw that must go, or after undoing one that's
+  // shared.
+  claim if result.stars >= 2 {
+    every id in 0..past.size {
+      if past[id].is_flaw { end.has(id) == not is_shared(past, id) }
+    }
+  }
+
   // The help's answer never lets anyone down, and doing nothing never earns a star.
   claim if @rewound == @room.plan { result == :perfect }
   claim if @rewound.is_empty() { result == :caught }
@@ -125,6 +134,14 @@ pub fn Round.verdict(self) -> Verdict {
     }
   } by {
     goes_with_root(@timeline, id, root)
+  }
+
+  prove every root in end {
+    every id in 0..past.size {
+      if flaws.stems_quietly(past, id, root) { end.has(id) }
+    }
+  } by {
+    flaws.stems_all_the_same(past, id, root)
   }
 
   judge(@timeline, @rewound.size, @room.plan.size)

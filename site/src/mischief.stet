@@ -49,7 +49,21 @@ table provoked(thing: Thing) -> Antic {
   :frog       => Antic("Dived to escape", :splash, "the frog's belly flop")
 }
 
-// A piece of mischief that has happened, as the event `id`, and that more can come of.
+// Each text takes the place of a step in the thing's making.
+table flawed(thing: Thing) -> Antic {
+  :cozy       => Antic("Knitted with a dropped stitch", :snag, "the cozy's dropped stitch")
+  :boots      => Antic("Stitched with a flapping sole", :bump, "a boot's flapping sole")
+  :candle     => Antic("Lit with a spitting wick", :spark, "the candle's spitting wick")
+  :cat        => Antic("Grew an enormous belly", :bump, "the cat's enormous belly")
+  :owl        => Antic("Grew one oversized wing", :gust, "the owl's oversized wing")
+  :spellbook  => Antic("Filled with misspelled spells", :spark, "a misspelled spell")
+  :broom      => Antic("Enchanted with a whirling fit", :gust, "the broom's whirling fit")
+  :moonflower => Antic("Came into bud with hooked thorns", :snag, "the moonflower's hooked thorns")
+  :frog       => Antic("Grew two left feet", :splash, "the frog's two left feet")
+  else        => panic("the rest always have a heart, and so never a flaw")
+}
+
+// A flaw or a piece of mischief that has happened, as the event `id`, and that more can come of.
 pub type Hazard { pub readonly culprit: Thing, id: Int, antic: Antic }
 
 pub fn stir_up(edit story: Story, culprit: Thing, provoked_by: Hazard?) -> Hazard {
@@ -61,6 +75,11 @@ pub fn stir_up(edit story: Story, culprit: Thing, provoked_by: Hazard?) -> Hazar
 
   id = story.add(culprit, :mischief, Step { text: antic.text }, cause: provoked_by?.id)
   Hazard { culprit, id, antic }
+}
+
+pub fn botch(edit story: Story, culprit: Thing) -> Hazard {
+  antic = flawed(culprit)
+  Hazard { culprit, id: story.add_flaw(culprit, antic.text), antic }
 }
 
 pub fn Hazard.harm(self, edit story: Story, victim: Thing) {

@@ -3,8 +3,8 @@ import ./dealer
 import ./evenings { Evening }
 import ./events { Event }
 
-// How each piece of mischief is told, and what a reader would know it by afterward. It's written
-// out here so that a slip in the game's own tables is caught too.
+// How each flaw and piece of mischief is told, and what a reader would know it by afterward. It's
+// written out here so that a slip in the game's own tables is caught too.
 const known_as: List<(Text, Text)> = [
   ("Filled too full", "a slop of tea"),
   ("Jogged by", "a slop of tea"),
@@ -30,6 +30,15 @@ const known_as: List<(Text, Text)> = [
   ("Made a grab for", "a grasping tendril"),
   ("Practiced his diving", "the frog's belly flop"),
   ("Dived to escape", "the frog's belly flop"),
+  ("Knitted with a dropped stitch", "the cozy's dropped stitch"),
+  ("Stitched with a flapping sole", "a boot's flapping sole"),
+  ("Lit with a spitting wick", "the candle's spitting wick"),
+  ("Grew an enormous belly", "the cat's enormous belly"),
+  ("Grew one oversized wing", "the owl's oversized wing"),
+  ("Filled with misspelled spells", "a misspelled spell"),
+  ("Enchanted with a whirling fit", "the broom's whirling fit"),
+  ("Came into bud with hooked thorns", "the moonflower's hooked thorns"),
+  ("Grew two left feet", "the frog's two left feet"),
 ]
 
 fn name_of(told: Event) -> Text {
@@ -37,12 +46,19 @@ fn name_of(told: Event) -> Text {
   (row else panic("all mischief is listed above")).1
 }
 
-// The words of each event that doesn't name just the mischief that it depended on.
+// A thing's whole history depends on its flaw, and so may other things' makings and keepsakes. What
+// the flaw caused is the mischief and accidents of other things.
+fn is_trouble_from(cause: Event, effect: Event) -> Bool {
+  is_trouble = effect.kind == :mischief or effect.is_accident()
+  cause.kind == :mischief or (cause.is_flaw and is_trouble and cause.thing != effect.thing)
+}
+
+// The words of each event that doesn't name just the flaw or mischief that caused it.
 fn misleading(past: [Event]) -> List<Text> {
   var found = List<Text>()
   for event in past {
     named = known_as.map(((_, name)) => name).filter(name => event.text.contains(name))
-    real = event.causes.filter(id => past[id].kind == :mischief).map(id => name_of(past[id]))
+    real = event.causes.filter(id => is_trouble_from(past[id], event)).map(id => name_of(past[id]))
     if Set.of(named) != Set.of(real) { found.push(event.text) }
   }
 
@@ -66,6 +82,18 @@ test "more mischief, an accident and a lucky keepsake each name the mischief tha
   }
 
   expect misleading(story.events) == []
+}
+
+test "the mischief and the accidents that a flaw causes tell of it" {
+  var story = Story(Thing.all)
+  culprit = each(Thing.all.filter(thing => thing is not :teapot | :knitting | :supper))
+  hazard = botch(edit story, culprit)
+  for thing in Thing.all.filter(thing => thing != culprit) {
+    _ = stir_up(edit story, thing, hazard)
+    hazard.harm(edit story, thing)
+  }
+
+  expect story.events.count(event => event.is_flaw) == 1 and misleading(story.events) == []
 }
 
 test "a dealt room's words name the mischief behind each event" {

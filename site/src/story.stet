@@ -1,6 +1,6 @@
 // A room's history while it's being written.
 import ./events { Event, Kind }
-import ./lore { Step }
+import ./lore { Loan, Step }
 import ./things { Thing }
 
 pub data Story { events: List<Event> = [] }
@@ -28,6 +28,19 @@ pub fn Story.has_keepsake(self, thing: Thing) -> Bool {
 
 pub fn Story.add_keepsake(edit self, thing: Thing) {
   _ = @add(thing, :keepsake, lore.keepsake_of(thing))
+}
+
+pub fn Story.add_loan(edit self, loan: Loan) {
+  _ = @add(loan.heir, :keepsake, Step { ..lore.keepsake_of(loan.heir), debt: loan.debt })
+}
+
+// Retells a step of the thing's making as a flaw, and returns its id. It keeps any debt that it
+// had.
+pub fn Story.add_flaw(edit self, thing: Thing, text: Str) -> Int {
+  id = @making_ids(thing)[lore.flawed_step]
+  @events[id].text = @events[id].text.replace(lore.making_of(thing)[lore.flawed_step].text, text)
+  @events[id].is_flaw = true
+  id
 }
 
 // The knitting and the supper are always precious. Once the story is told, one that never came by

@@ -43,3 +43,25 @@ test "with everything in the room, every debt finds the step that it's owed to" 
     }
   }
 }
+
+test "a flaw takes the place of the second step, and keeps its causes and its debt" {
+  var story = Story([:owl, :spellbook])
+  expect story.add_flaw(:spellbook, "Filled with blots") == 3
+  expect story.events[3] == Event {
+    thing: :spellbook,
+    kind: :making,
+    text: "Filled with blots, with a quill from the owl",
+    causes: [2, 1],
+    is_flaw: true,
+  }
+}
+
+test "a loan gives its heir a heart that depends on the step lent, and that names the lender" {
+  loan = each(lore.night_loans)
+  var story = Story(Thing.all)
+  story.add_loan(loan)
+  keepsake = try story.events.last()
+  expect keepsake.thing == loan.heir and keepsake.is_precious() and loan.heir != loan.debt.from
+  expect keepsake.causes[1..] == [events.history_of(story.events, loan.debt.from)[loan.debt.step]]
+  expect keepsake.text.contains(if loan.debt.from == :boots { "boot" } else { loan.debt.from.name })
+}

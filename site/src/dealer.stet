@@ -2,6 +2,9 @@
 import random { Rng }
 
 import ./evenings { Evening, Recipe }
+import ./events { Event }
+import ./flaws { is_shared }
+import ./lore { Loan }
 import ./mischief { Hazard }
 import ./room { Room }
 import ./solver
@@ -15,6 +18,9 @@ const tea_things: List<Thing> = [:teapot, :cozy]
 pub fn deal(evening: Evening, number: Int) -> Room {
   claim result.plan.size == evenings.recipe_for(evening).par
 
+  // It has just the flaws that its evening calls for. Any that isn't shared must go (room.stet).
+  claim has_flaws(result.start.events, evenings.recipe_for(evening))
+
   // When the game says that it can't be done in fewer, that's true.
   claim every other: List<Thing> {
     if solver.solves(result.start, result.things, other) { other.size >= result.plan.size }
@@ -26,38 +32,79 @@ pub fn deal(evening: Evening, number: Int) -> Room {
   }
 }
 
+spec fn has_flaws(past: [Event], recipe: Recipe) -> Bool {
+  found = range_list(0, past.size).filter(id => past[id].is_flaw)
+  found.size == recipe.must_go + recipe.must_stay
+    and found.count(id => is_shared(past, id)) == recipe.must_stay
+}
+
+// An evening has no loans or flaws, and draws no random numbers for them.
 fn draft(evening: Evening, edit rng: Rng) -> Room? {
   recipe = evenings.recipe_for(evening)
-  guests = rng.sample(possible_guests(evening), recipe.things - tea_things.size)
-  var cast = tea_things + guests
+  loans = choose_loans(recipe, edit rng)
+  flawed = loans.map(loan => loan.debt.from)
+  needed = tea_things + loans.flat_map(parties).filter(thing => not tea_things.has(thing))
+  strangers = possible_guests(evening).filter(thing => not needed.has(thing))
+  guests = rng.sample(strangers, recipe.things - needed.size)
+  var cast = needed + guests
   rng.shuffle(edit cast)
-  var culprits = possible_culprits(evening, cast)
+  unflawed = cast.filter(thing => not flawed.has(thing))
+  var culprits = possible_culprits(evening, unflawed)
   rng.shuffle(edit culprits)
 
   var story = Story(cast)
   for thing in guests[..recipe.early] { story.add_keepsake(thing) }
-  hazards = try make_trouble(edit story, cast, culprits, recipe, edit rng)
+  hazards = try make_trouble(edit story, cast, culprits, flawed, recipe, edit rng)
+  for loan in loans { story.add_loan(loan) }
   for _ in 0..recipe.burying {
-    victims = cast.filter(thing => story.is_harmed(thing) and not story.has_keepsake(thing))
+    victims = unflawed.filter(thing => story.is_harmed(thing) and not story.has_keepsake(thing))
     story.add_keepsake(try pick(victims, edit rng))
   }
 
   for hazard in rng.sample(hazards, recipe.lucky) {
-    deserving = cast.filter(thing => thing != hazard.culprit and not story.has_keepsake(thing))
+    deserving = unflawed.filter(thing => thing != hazard.culprit and not story.has_keepsake(thing))
     hazard.bless(edit story, try pick(deserving, edit rng))
   }
 
   // A shortcut through the knitting or the supper rules a story out too. Giving them their hearts
   // first would let other stories through, and so change the rooms that addresses open.
-  shortcut = solver.shortest_plan(try Timeline.of(story.events), cast, recipe.par - 1)
-  if shortcut is not none { return none }
-
+  unprized = try Timeline.of(story.events)
   story.prize_housework()
   start = try Timeline.of(story.events)
+  if not has_right_flaws(start.events, recipe) { return none }
+  if solver.shortest_plan(unprized, cast, recipe.par - 1) is not none { return none }
+
   plan = try solver.shortest_plan(start, cast, recipe.par)
   if plan.size < recipe.par { return none }
   Room.of(cast, start, plan)
 }
+
+// Room.of would refuse unfair flaws too, but only after the far slower search for a plan.
+fn has_right_flaws(past: [Event], recipe: Recipe) -> Bool {
+  claim if result { has_flaws(past, recipe) }
+
+  found = events.ids_where(past, event => event.is_flaw)
+  found.size == recipe.must_go + recipe.must_stay
+    and found.count(id => flaws.lends_to_heart(past, id)) == recipe.must_stay
+    and flaws.are_fair(past)
+}
+
+// Each flawed thing lends a step to a heart: the flaw if it must stay, or else the step before.
+fn choose_loans(recipe: Recipe, edit rng: Rng) -> List<Loan> {
+  var loans = List<Loan>()
+  for at in 0..recipe.must_go + recipe.must_stay {
+    step = if at < recipe.must_go { lore.flawed_step - 1 } else { lore.flawed_step }
+    taken = loans.flat_map(parties)
+    open = lore.night_loans.filter(
+      loan => loan.debt.step == step and not parties(loan).any(thing => taken.has(thing))
+    )
+    loans.push(open[rng.below(open.size)])
+  }
+
+  loans
+}
+
+fn parties(loan: Loan) -> List<Thing> { [loan.debt.from, loan.heir] }
 
 // Unlike `Rng.choice`, `below` is promised to give the same results in later versions of Stet.
 fn pick(things: [Thing], edit rng: Rng) -> Thing? {
@@ -76,17 +123,22 @@ fn possible_culprits(evening: Evening, cast: [Thing]) -> List<Thing> {
   cast.filter(thing => thing != :teapot)
 }
 
-// One piece of mischief in a chain, and what it harms.
-data Link { is_provoked: Bool, smashes_teapot: Bool, other_victims: Int }
+// One flaw or piece of mischief in a chain, and what it harms.
+data Link { flawed: Thing?, is_provoked: Bool, smashes_teapot: Bool, other_victims: Int }
 
 // Every chain ends in an accident, and the first in the teapot's. The rest fall anywhere.
-fn plot(recipe: Recipe, edit rng: Rng) -> List<Link> {
+fn plot(recipe: Recipe, flawed: [Thing], edit rng: Rng) -> List<Link> {
+  // A flaw can start any chain, so that the teapot's doesn't give away which must go.
+  var starters = List.filled_by(recipe.chains.size, chain => flawed.get(chain))
+  if not flawed.is_empty() { rng.shuffle(edit starters) }
+
   var links = List<Link>()
   for chain, length in recipe.chains {
     for at in 0..length {
       is_last = at == length - 1
       other_victims = if is_last and chain > 0 { 1 } else { 0 }
       links.push(Link {
+        flawed: if at == 0 { starters[chain] } else { none },
         is_provoked: at > 0,
         smashes_teapot: is_last and chain == 0,
         other_victims,
@@ -98,18 +150,25 @@ fn plot(recipe: Recipe, edit rng: Rng) -> List<Link> {
   links
 }
 
-// Returns none if a hazard finds nothing left to harm, since each thing has one accident at most.
+// Returns the mischief, or none if a hazard finds nothing left to harm, since each thing has one
+// accident at most.
 fn make_trouble(
   edit story: Story,
   cast: [Thing],
   culprits: [Thing],
+  flawed: [Thing],
   recipe: Recipe,
   edit rng: Rng,
 ) -> List<Hazard>? {
-  var hazards = List<Hazard>()
-  for at, link in plot(recipe, edit rng) {
-    provoked_by = if link.is_provoked { hazards.last() } else { none }
-    hazard = mischief.stir_up(edit story, culprits[at], provoked_by)
+  var antics = List<Hazard>(), previous: Hazard? = none
+  for link in plot(recipe, flawed, edit rng) {
+    provoked_by = if link.is_provoked { previous } else { none }
+    hazard = if link.flawed is some(thing) {
+      mischief.botch(edit story, thing)
+    } else {
+      mischief.stir_up(edit story, culprits[antics.size], provoked_by)
+    }
+
     if link.smashes_teapot { hazard.harm(edit story, :teapot) }
     for _ in 0..link.other_victims {
       bystanders = cast.filter(
@@ -118,8 +177,9 @@ fn make_trouble(
       hazard.harm(edit story, try pick(bystanders, edit rng))
     }
 
-    hazards.push(hazard)
+    previous = hazard
+    if link.flawed is none { antics.push(hazard) }
   }
 
-  hazards
+  antics
 }

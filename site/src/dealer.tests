@@ -69,7 +69,7 @@ test "every room follows its recipe, and has a smashed teapot that's precious" {
     expect Set.of(room.things).size == recipe.things and room.plan.size == recipe.par
     expect past.count(event => event.is_accident()) == recipe.accidents
     expect past.count(event => event.kind == :keepsake)
-      == recipe.early + recipe.burying + recipe.lucky
+      == recipe.early + recipe.burying + recipe.lucky + recipe.must_go + recipe.must_stay
     expect past.any(event => event.thing == :teapot and event.kind == :accident(:smashed))
     expect past.any(event => event.treasure == "the teapot")
     expect room.things.all(thing => 2 <= events.history_of(past, thing).size <= 6)

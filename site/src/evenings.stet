@@ -1,4 +1,5 @@
-// The seven evenings of the apprentice's week, each harder than the last.
+// The seven evenings of the apprentice's week, each harder than the last, and the nights after
+// them.
 
 pub table Evening | label: Str  | title: Str                 | lesson: Str {
   monday          | "Monday"    | "The loose loop"           | "Both accidents began with the cozy. Rewind it by one event, and then let go."
@@ -8,6 +9,8 @@ pub table Evening | label: Str  | title: Str                 | lesson: Str {
   friday          | "Friday"    | "Crossed threads"          | "Look before you cast. The wizard only sets out at your first spell."
   saturday        | "Saturday"  | "A full house"             | "The wand is getting frisky. If you miss a thing, wait for it to swing back."
   sunday          | "Sunday"    | "Pandemonium"              | "Everything has happened at once. There's a way through, as there always is."
+  dusk            | "Dusk"      | "A flaw in the making"     | "One thing was made wrong. Undo its flaw, and stop there, since a heart shares the step before."
+  midnight        | "Midnight"  | "Warts and all"            | "Two flaws look alike, but a heart depends on one. Let that one stand, and cut its trouble further down."
 }
 
 // What goes into an evening's rooms.
@@ -21,6 +24,9 @@ pub data Recipe {
   early: Int,
   burying: Int = 0,
   lucky: Int = 0,
+  // Flaws of each kind. Each takes the place of the first piece of mischief in one of the chains.
+  must_go: Int = 0,
+  must_stay: Int = 0,
   // How many rewinds the shortest plan takes.
   par: Int,
 }
@@ -33,10 +39,17 @@ pub table recipe_for(evening: Evening) -> Recipe {
   :friday    => Recipe { things: 7, chains: [3, 3], accidents: 5, early: 1, burying: 2, lucky: 1, par: 4 }
   :saturday  => Recipe { things: 8, chains: [4, 3], accidents: 6, early: 2, burying: 1, lucky: 2, par: 4 }
   :sunday    => Recipe { things: 8, chains: [3, 2, 2], accidents: 7, early: 2, burying: 2, lucky: 2, par: 5 }
+  :dusk      => Recipe { things: 6, chains: [2, 2], accidents: 5, early: 0, burying: 2, must_go: 1, par: 3 }
+  :midnight  => Recipe { things: 7, chains: [2, 2, 1], accidents: 6, early: 0, burying: 1, must_go: 1, must_stay: 1, par: 4 }
 }
 
-// How long the wand takes to pass each thing. It gets quicker through the week.
-pub fn Evening.ms_per_place(self) -> Int { 1000 - 75 * Int(self) }
+pub fn Evening.is_night(self) -> Bool { Int(self) > Int(Evening.sunday) }
 
-// Sunday goes on for as long as you like.
+// How long the wand takes to pass each thing. It gets quicker through the week, and the nights have
+// Friday's pace.
+pub fn Evening.ms_per_place(self) -> Int {
+  1000 - 75 * Int(if @is_night() { Evening.friday } else { self })
+}
+
+// The last night goes on for as long as you like.
 pub fn Evening.next(self) -> Evening { Evening.all.get(Int(self) + 1) else self }

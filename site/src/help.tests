@@ -36,6 +36,6 @@ test "following the answer earns three stars on the hardest evening" {
   }
 
   expect tab.is_visible("That took 5 rewinds, and can't be done in fewer.")
-  tab.click("Another Sunday")
-  expect tab.is_visible("Pandemonium") and undone_count(tab) == 0
+  tab.click("On to Dusk")
+  expect tab.is_visible("A flaw in the making") and undone_count(tab) == 0
 }

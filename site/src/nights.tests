@@ -1,0 +1,131 @@
+// Checks the nights' rooms against the rules in README.md, by trying every way to play them. It
+// shares no code with the spell, the solver or flaws.stet. A set of events is a bit for each id.
+import ./dealer
+import ./evenings { Evening }
+import ./events { Event }
+import ./things { Thing }
+
+const nights: List<Evening> = [:dusk, :midnight]
+
+fn bit(id: Int) -> Int { 1 << id }
+
+fn set_of(past: [Event], is_member: fn(Event) -> Bool) -> Int {
+  var set = 0
+  for id, event in past {
+    if is_member(event) { set |= bit(id) }
+  }
+
+  set
+}
+
+fn hearts(past: [Event]) -> Int { set_of(past, event => event.treasure is not none) }
+fn accidents(past: [Event]) -> Int { set_of(past, event => event.kind is :accident(_)) }
+
+// The root, and what depends on it by way of the `passable` events alone.
+fn spread(past: [Event], root: Int, passable: Int = -1) -> Int {
+  var set = bit(root)
+  for id in root + 1..past.size {
+    if (passable & bit(id)) != 0 and past[id].causes.any(cause => (set & bit(cause)) != 0) {
+      set |= bit(id)
+    }
+  }
+
+  set
+}
+
+fn is_shared(past: [Event], step: Int) -> Bool {
+  others = set_of(past, event => event.thing != past[step].thing)
+  (spread(past, step, passable: set_of(past, it => it.kind != :mischief)) & hearts(past) & others)
+    != 0
+}
+
+// Its first trouble has to befall another thing, or else no thread would show it.
+fn leads_to_accident(past: [Event], flaw: Int) -> Bool {
+  trouble = set_of(past, event => event.kind is :mischief | :accident(_))
+  for id, event in past {
+    if event.thing == past[flaw].thing or not event.causes.has(flaw) { continue }
+    if (trouble & bit(id)) != 0 and (spread(past, id) & accidents(past)) != 0 { return true }
+  }
+
+  false
+}
+
+// Every mended room that has all its hearts, and the fewest rewinds that reach it from `undone`.
+fn clean_endings(past: [Event], undone: Int) -> List<(Int, Int)> {
+  spreads = List.filled_by(past.size, id => spread(past, id))
+  (precious, wrong) = (hearts(past), accidents(past))
+  var states: List<(Int, Int)> = [(undone, 0)], seen = Set.of([undone]), at = 0
+  while at < states.size {
+    (state, rewinds) = states[at]
+    var struck = List<Thing>()
+    for id, event in reverse past {
+      if (state & bit(id)) != 0 or struck.has(event.thing) { continue }
+      struck.push(event.thing)
+      next = state | spreads[id]
+      if (next & precious) != 0 or seen.has(next) { continue }
+      seen.add(next)
+      states.push((next, rewinds + 1))
+    }
+
+    at += 1
+  }
+
+  states.filter(((state, _)) => (state & wrong) == wrong)
+}
+
+// The flaws that are undone in every ending that earns two stars.
+fn must_go(past: [Event]) -> List<Int> {
+  endings = clean_endings(past, 0)
+  flaws_of(past).filter(id => endings.all(((state, _)) => (state & bit(id)) != 0))
+}
+
+fn flaws_of(past: [Event]) -> List<Int> {
+  List.filled_by(past.size, id => id).filter(id => past[id].is_flaw)
+}
+
+// slow/every_night.sh calls this too.
+fn broken_rule(night: Evening, number: Int) -> Text? {
+  room = dealer.deal(night, number)
+  past = room.start.events
+  (things, par, staying) = if night == :dusk { (6, 3, 0) } else { (7, 4, 1) }
+  if room.things.size != things { return "the number of things" }
+  if room.plan.size != par or clean_endings(past, 0).first()?.1 != par { return "par" }
+
+  flaws = flaws_of(past)
+  if flaws.size != 1 + staying { return "the number of flaws" }
+  if flaws.count(id => is_shared(past, id)) != staying { return "a flaw must stay" }
+  [going] = must_go(past) else return "one flaw must go"
+  before = past[..going].find_last_where(event => event.thing == past[going].thing)
+  if before.map(step => is_shared(past, step)) != true { return "the step before is shared" }
+
+  for flaw in flaws {
+    own = set_of(past, event => event.thing == past[flaw].thing)
+    if past[flaw].kind != :making { return "a flaw is a step in a making" }
+    if flaws.count(id => (own & bit(id)) != 0) > 1 { return "one flaw to a thing" }
+    if (own & hearts(past)) != 0 { return "a thing with a heart has no flaw" }
+    if not leads_to_accident(past, flaw) { return "a flaw leads to an accident" }
+  }
+
+  none
+}
+
+test "the first and last rooms of each night keep every rule" {
+  expect broken_rule(each(nights), each(1..=25) + each(0, 9974)) is none
+}
+
+test "on each night, any of the nine things that can have a flaw may have the one that must go" {
+  night = each(nights)
+  var owners = Set<Thing>()
+  for number in 1..=120 {
+    past = dealer.deal(night, number).start.events
+    for id in flaws_of(past) {
+      if not is_shared(past, id) { owners.add(past[id].thing) }
+    }
+  }
+
+  expect owners.size == 9
+}
+
+test "the week has no flaws" {
+  expect flaws_of(dealer.deal(each(Evening.all[..7]), each(1, 9999)).start.events) == []
+}

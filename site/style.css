@@ -12,6 +12,7 @@
   --dim: #b9b0dc;
   --spell: #7df3e1;
   --making: #a9a2dd;
+  --flaw: #f58bff;
   --mischief: #ff9f7a;
   --accident: #ff5d73;
   --precious: #ffd35c;

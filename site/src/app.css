@@ -11,7 +11,6 @@
 
 header {
   display: flex;
-  flex-wrap: wrap;
   align-items: center;
   gap: 0.25rem 0.75rem;
   min-height: 3.75rem;
@@ -24,6 +23,13 @@ h1 {
   font-size: 1.65rem;
   font-style: italic;
   white-space: nowrap;
+}
+
+header :global(nav) { flex: 0 1 33rem; }
+
+/* In two columns, the evenings stay on the title's line, if need be in place of the help's words. */
+@media (min-width: 56.01rem) and (max-width: 62rem) {
+  header .wide-only { display: none; }
 }
 
 main {
@@ -59,6 +65,7 @@ aside {
   }
 
   header {
+    flex-wrap: wrap;
     column-gap: 0;
     padding-block: 0.4rem;
   }
@@ -102,4 +109,6 @@ aside {
     align-items: stretch;
     gap: 0.5rem;
   }
+
+  .console :global(p.figures) { font-size: 0.82rem; }
 }

@@ -2,7 +2,7 @@
 import random { Rng }
 
 import ./evenings { Evening, Recipe }
-import ./events { Event }
+import ./events { Event, fallout }
 import ./flaws { is_shared }
 import ./lore { Loan }
 import ./mischief { Hazard }
@@ -84,6 +84,12 @@ fn has_right_flaws(past: [Event], recipe: Recipe) -> Bool {
   claim if result { has_flaws(past, recipe) }
 
   found = events.ids_where(past, event => event.is_flaw)
+
+  // A room that one flaw accounts for would be over before there was anything else to think about.
+  for flaw in found {
+    if fallout(past, flaw).count(id => past[id].is_accident()) == recipe.accidents { return false }
+  }
+
   found.size == recipe.must_go + recipe.must_stay
     and found.count(id => flaws.lends_to_heart(past, id)) == recipe.must_stay
     and flaws.are_fair(past)

@@ -9,7 +9,7 @@ pub table Evening | label: Str  | title: Str                 | lesson: Str {
   friday          | "Friday"    | "Crossed threads"          | "Look before you cast. The wizard only sets out at your first spell."
   saturday        | "Saturday"  | "A full house"             | "The wand is getting frisky. If you miss a thing, wait for it to swing back."
   sunday          | "Sunday"    | "Pandemonium"              | "Everything has happened at once. There's a way through, as there always is."
-  dusk            | "Dusk"      | "A flaw in the making"     | "One thing was made wrong. Undo its flaw, and stop there, since a heart shares the step before."
+  dusk            | "Dusk"      | "A flaw in the making"     | "One thing was made wrong. Undo its flaw, but no more, as a heart shares the step before."
   midnight        | "Midnight"  | "Warts and all"            | "Two flaws look alike, but a heart depends on one. Let that one stand, and cut its trouble further down."
 }
 

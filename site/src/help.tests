@@ -1,7 +1,6 @@
 import test_tabs { css, role, wait }
 
-import ./player { open_room, rewind, undone_count }
-import ./things { Thing }
+import ./player { follow_answer, open_room, undone_count }
 
 with test_tabs
 
@@ -22,19 +21,16 @@ test "the help says what may be unmade" {
   expect tab.has_text(role(:dialog), "You may unmake any other thing that has no heart")
 }
 
+test "the help shows a flaw's bead, and says what it is" {
+  tab = open_room(:dusk, 1)
+  tab.click("How to play")
+  expect tab.texts(css(".help li:has(.flaw)"))[0].starts_with("A flaw: a step that went wrong")
+}
+
 test "following the answer earns three stars on the hardest evening" {
   set_time_limit(120s)
   tab = open_room(:sunday, 1)
-  tab.click("How to play")
-  tab.click("Stuck? Peek at the answer")
-  answer = tab.texts(css("#answer"))[0].cut(':').1 else panic("the answer follows a colon")
-  tab.click("Back to the room")
-
-  for name in answer.replace(".", "").split(',') {
-    thing = Thing.from_name(name.trim()) else panic("the answer names things")
-    rewind(tab, thing.label)
-  }
-
+  follow_answer(tab)
   expect tab.is_visible("That took 5 rewinds, and can't be done in fewer.")
   tab.click("On to Dusk")
   expect tab.is_visible("A flaw in the making") and undone_count(tab) == 0

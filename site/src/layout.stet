@@ -44,6 +44,7 @@ pub fn thing_at(place: Int, places: Int) -> Point {
 pub fn bead_radius(event: Event) -> F64 {
   if event.is_precious() { return 17.5 }
   if event.is_accident() { return 19.5 }
+  if event.is_flaw { return 16.0 }
   if event.kind == :mischief { 15.0 } else { 10.0 }
 }
 

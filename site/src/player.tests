@@ -2,6 +2,7 @@
 import test_tabs { BrowserTab, css, open_tab, wait }
 
 import ./evenings { Evening }
+import ./things { Thing }
 
 // Sound would move each test to Chromium, which is much slower, so the room opens muted.
 pub fn open_room(evening: Evening, number: Int) -> BrowserTab {
@@ -35,4 +36,16 @@ pub fn undone_count(tab: BrowserTab) -> Int { tab.count(css(".bead.undone")) }
 pub fn result_of(tab: BrowserTab) -> Text {
   stars = tab.attribute(css(".result .stars"), "aria-label") else "no stars"
   "{stars}. {tab.texts(css(".result h2, .result .explanation")).join(". ")}"
+}
+
+pub fn follow_answer(tab: BrowserTab) {
+  tab.click("How to play")
+  tab.click("Stuck? Peek at the answer")
+  answer = tab.texts(css("#answer"))[0].cut(':').1 else panic("the answer follows a colon")
+  tab.click("Back to the room")
+
+  for name in answer.replace(".", "").split(',') {
+    thing = Thing.from_name(name.trim()) else panic("the answer names things")
+    rewind(tab, thing.label)
+  }
 }

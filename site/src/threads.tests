@@ -29,6 +29,7 @@ test "a thread breaks off on either side of a bead that it can't go round" {
 table reach_of(sort: Sort) -> F64 {
   :making   => 10.0
   :mischief => 15.0
+  :flaw     => 15.8
   :precious => 17.1
   :accident => 19.4
 }

@@ -5,6 +5,7 @@
 }
 
 .making { fill: var(--making); }
+.flaw { fill: var(--flaw); }
 .mischief { fill: var(--mischief); }
 .accident { fill: var(--accident); }
 .precious { fill: var(--precious); }
@@ -12,6 +13,11 @@
 .mark {
   stroke-width: 3.5;
   stroke-linecap: round;
+}
+
+.crack {
+  fill: none;
+  stroke-width: 2.6;
 }
 
 .symbol {

@@ -1,11 +1,12 @@
 // Events, drawn as beads. Each sort has a shape of its own, as well as a color.
 import ../events { Event }
 
-pub type Sort = making | mischief | accident | precious
+pub type Sort = making | flaw | mischief | accident | precious
 
 pub fn sort_of(event: Event) -> Sort {
   if event.is_precious() { return :precious }
   if event.is_accident() { return :accident }
+  if event.is_flaw { return :flaw }
   if event.kind == :mischief { :mischief } else { :making }
 }
 
@@ -14,6 +15,10 @@ pub view Shape(sort: Sort) {
   <g class="shape {sort.name}">
     match sort {
       :making => <circle r="9"/>
+      :flaw => {
+        <rect x="-11" y="-11" width="22" height="22" rx="2"/>
+        <path class="crack" d="M3-11L-3-3L4 2L-2 11"/>
+      }
       :mischief => <path d="M0-14L13 0L0 14L-13 0Z"/>
       :accident => {
         <path d="M0-18l5 7l8-2l-2 8l7 5l-7 5l2 8l-8-2l-5 7l-5-7l-8 2l2-8l-7-5l7-5l-2-8l8 2Z"/>

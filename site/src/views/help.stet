@@ -20,6 +20,10 @@ pub view Help() {
       <li>
         <Symbol sort={:making}/>"A step in a thing's making. The rest of its history depends on it."
       </li>
+      <li>
+        <Symbol sort={:flaw}/>
+        "A flaw: a step that went wrong, and led to accidents. It's no accident itself, so it may stay."
+      </li>
     </ul>
     <p>
       "Arrows lead from an event to what depended on it, which comes undone too. Point at a bead, "

@@ -60,9 +60,12 @@ view Dyed(thread: Thread, children: view(), ...g) {
   live cause = game.room.start.events[thread.cause]
   live effect = game.room.start.events[thread.effect]
 
+  // A making or a keepsake that depends on a flaw only shares its past.
+  live is_flaws_doing = @cause.is_flaw and @effect.kind is :mischief | :accident(_)
+
   <g
     class="dyed"
-    class.trouble={@cause.kind == :mischief}
+    class.trouble={@cause.kind == :mischief or @is_flaws_doing}
     class.lucky={@cause.kind == :mischief and @effect.is_precious()}
     class.doomed={@doomed.has(thread.cause) and @doomed.has(thread.effect)}
     class.cut={not game.timeline.stands(thread.effect)}

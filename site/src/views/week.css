@@ -9,13 +9,18 @@ nav button {
   justify-content: center;
   justify-items: center;
   gap: 0;
-  min-width: 2.9rem;
+  min-width: max-content;
   padding: 0.3rem 0.2rem;
   border-radius: 8px;
   color: var(--dim);
   font-size: 0.85rem;
   font-weight: 600;
   line-height: 1.2;
+}
+
+nav .night {
+  flex: auto;
+  font-style: italic;
 }
 
 nav small { font-size: 0.7rem; }
@@ -43,5 +48,16 @@ header button { padding-inline: 0.4rem; }
 }
 
 @media (max-width: 34rem) {
-  nav button { min-width: 0; }
+  nav { flex-wrap: wrap; }
+  nav button { flex-basis: 13%; min-width: 0; }
+
+  /* The nights get a row of their own, with their stars beside their names. */
+  nav .night {
+    grid-auto-flow: column;
+    flex-basis: 25%;
+    min-width: max-content;
+    align-items: center;
+    gap: 0.25rem;
+    min-height: 1.9rem;
+  }
 }

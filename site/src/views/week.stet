@@ -10,12 +10,13 @@ pub view Week() {
     for evening in Evening.all {
       <button
         class="plain"
+        class.night={evening.is_night()}
         id="evening-{evening.name}"
         aria-label="{evening.label}, {game.earned.stars(evening)} of 3 stars"
         aria-current={game.chosen.evening == evening}
         on.click={if game.chosen.evening != evening { game.open_new_room(evening) }}
       >
-        {evening.label.first_bytes(3)}
+        if evening.is_night() { {evening.label} } else { {evening.label.first_bytes(3)} }
         <small><Stars count={game.earned.stars(evening)}/></small>
       </button>
     }

@@ -1,0 +1,59 @@
+import test_tabs { BrowserTab, css }
+
+import ./player { follow_answer, open_room, result_of, rewind }
+
+with test_tabs
+
+fn forecast_of(tab: BrowserTab, id: Int) -> List<Text> {
+  tab.hover(css("#bead-{id}"))
+  tab.texts(css(".caption p"))
+}
+
+// In Dusk 1, event 11 is the frog's becoming a tadpole, and 12 is his flaw.
+test "at Dusk the answer undoes the one flaw, and leads on to Midnight" {
+  tab = open_room(:dusk, 1)
+  expect tab.count(css(".shelf")) == 6 and tab.count(css(".bead .flaw")) == 1
+  expect tab.is_visible("The wizard is 36 s away") and tab.is_visible("0 rewinds, par 3")
+  expect forecast_of(tab, 12) == [
+    "Frog: Grew two left feet",
+    "2 rewinds would undo 6 events, mending 4 accidents and losing nothing precious.",
+  ]
+  expect tab.count(css(".entry.looked-at .flaw")) == 1
+
+  follow_answer(tab)
+  expect result_of(tab).starts_with("3 of 3 stars.")
+  expect tab.texts(css("#unmade")) == ["To make again: the frog."]
+  tab.click("On to Midnight")
+  expect tab.is_visible("Warts and all")
+}
+
+test "one rewind past the flaw that must go loses another thing's heart" {
+  tab = open_room(:dusk, 1)
+  expect forecast_of(tab, 11)[1]
+    == "3 rewinds would undo 8 events, mending 4 accidents and losing your homework."
+  rewind(tab, "Frog", count: 3)
+  rewind(tab, "Teapot")
+  expect result_of(tab) == "1 of 3 stars. Mended, at a price. You lost your homework."
+}
+
+// In Midnight 1, event 6 is the boots' flaw, which the frog's crown depends on, and 8 is the cat's.
+test "at Midnight the answer leaves the shared flaw standing, and undoes the other" {
+  tab = open_room(:midnight, 1)
+  expect tab.count(css(".shelf")) == 7 and tab.is_visible("The wizard is 50 s away")
+  expect tab.count(css(".bead .flaw")) == 2 and tab.count(css("#bead-6 .flaw, #bead-8 .flaw")) == 2
+  expect forecast_of(tab, 6)[1]
+    == "1 rewind would undo 5 events, mending 2 accidents and losing the crown."
+  expect tab.count(css(".entry .precious")) == 0
+  expect forecast_of(tab, 8)[1].ends_with("losing nothing precious.")
+  expect tab.count(css(".entry .precious")) == 0
+
+  follow_answer(tab)
+  expect result_of(tab).starts_with("3 of 3 stars.")
+  expect tab.count(css("#bead-6.undone")) == 0 and tab.count(css("#bead-8.undone")) == 1
+}
+
+test "a flaw's threads are red to its accidents and mischief, and plain to a heart that shares it" {
+  tab = open_room(:midnight, 1)
+  expect [15, 16, 25].map(effect => tab.count(css("#thread-6-{effect}.trouble"))) == [1, 1, 0]
+  expect tab.count(css("#thread-6-25")) == 1 and tab.count(css(".thread.lucky")) == 0
+}

@@ -11,6 +11,7 @@
 
 header {
   display: flex;
+  flex-wrap: wrap;
   align-items: center;
   gap: 0.25rem 0.75rem;
   min-height: 3.75rem;
@@ -25,7 +26,7 @@ h1 {
   white-space: nowrap;
 }
 
-header :global(nav) { flex: 0 1 33rem; }
+header :global(nav) { flex: 9 1 0; max-width: 33rem; }
 
 /* In two columns, the evenings stay on the title's line, if need be in place of the help's words. */
 @media (min-width: 56.01rem) and (max-width: 62rem) {
@@ -65,13 +66,12 @@ aside {
   }
 
   header {
-    flex-wrap: wrap;
     column-gap: 0;
     padding-block: 0.4rem;
   }
 
   h1 { font-size: clamp(1rem, 5.2vw, 1.65rem); }
-  header :global(nav) { flex-basis: 100%; }
+  header :global(nav) { flex-basis: 100%; max-width: none; }
 
   main {
     grid-template-columns: minmax(0, 1fr);

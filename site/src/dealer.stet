@@ -5,6 +5,7 @@ import ./evenings { Evening, Recipe }
 import ./events { Event, fallout }
 import ./flaws { is_shared }
 import ./lore { Loan }
+import ./lure
 import ./mischief { Hazard }
 import ./room { Room }
 import ./solver
@@ -42,19 +43,18 @@ spec fn has_flaws(past: [Event], recipe: Recipe) -> Bool {
 fn draft(evening: Evening, edit rng: Rng) -> Room? {
   recipe = evenings.recipe_for(evening)
   loans = choose_loans(recipe, edit rng)
-  flawed = loans.map(loan => loan.debt.from)
   needed = tea_things + loans.flat_map(parties).filter(thing => not tea_things.has(thing))
   strangers = possible_guests(evening).filter(thing => not needed.has(thing))
   guests = rng.sample(strangers, recipe.things - needed.size)
   var cast = needed + guests
   rng.shuffle(edit cast)
-  unflawed = cast.filter(thing => not flawed.has(thing))
+  unflawed = cast.filter(thing => loans.all(loan => loan.debt.from != thing))
   var culprits = possible_culprits(evening, unflawed)
   rng.shuffle(edit culprits)
 
   var story = Story(cast)
   for thing in guests[..recipe.early] { story.add_keepsake(thing) }
-  hazards = try make_trouble(edit story, cast, culprits, flawed, recipe, edit rng)
+  hazards = try make_trouble(edit story, cast, culprits, loans, recipe, edit rng)
   for loan in loans { story.add_loan(loan) }
   for _ in 0..recipe.burying {
     victims = unflawed.filter(thing => story.is_harmed(thing) and not story.has_keepsake(thing))
@@ -66,16 +66,18 @@ fn draft(evening: Evening, edit rng: Rng) -> Room? {
     hazard.bless(edit story, try pick(deserving, edit rng))
   }
 
-  // A shortcut through the knitting or the supper rules a story out too. Giving them their hearts
-  // first would let other stories through, and so change the rooms that addresses open.
   unprized = try Timeline.of(story.events)
   story.prize_housework()
   start = try Timeline.of(story.events)
   if not has_right_flaws(start.events, recipe) { return none }
+
+  // A shortcut through the knitting or the supper rules a story out too. Looking for one after they
+  // have their hearts would let other stories through, and so change the rooms that addresses open.
   if solver.shortest_plan(unprized, cast, recipe.par - 1) is not none { return none }
 
   plan = try solver.shortest_plan(start, cast, recipe.par)
   if plan.size < recipe.par { return none }
+  if recipe.has_lure and not lure.is_set(start, cast, recipe.par) { return none }
   Room.of(cast, start, plan)
 }
 
@@ -130,13 +132,28 @@ fn possible_culprits(evening: Evening, cast: [Thing]) -> List<Thing> {
 }
 
 // One flaw or piece of mischief in a chain, and what it harms.
-data Link { flawed: Thing?, is_provoked: Bool, smashes_teapot: Bool, other_victims: Int }
+data Link {
+  flawed: Thing?,
+  is_provoked: Bool,
+  smashes_teapot: Bool,
+  other_victims: Int,
+  marked_victim: Thing? = none,
+}
+
+fn Link.accidents(self) -> Int {
+  @other_victims + [@smashes_teapot, @marked_victim is not none].count(does => does)
+}
 
 // Every chain ends in an accident, and the first in the teapot's. The rest fall anywhere.
-fn plot(recipe: Recipe, flawed: [Thing], edit rng: Rng) -> List<Link> {
+fn plot(recipe: Recipe, loans: [Loan], edit rng: Rng) -> List<Link> {
+  flawed = loans.map(loan => loan.debt.from)
+
   // A flaw can start any chain, so that the teapot's doesn't give away which must go.
   var starters = List.filled_by(recipe.chains.size, chain => flawed.get(chain))
   if not flawed.is_empty() { rng.shuffle(edit starters) }
+
+  // The one that must go is the first of `flawed`, and a lure needs it in the last chain.
+  if recipe.has_lure { starters.sort_by(starter => starter == flawed[0]) }
 
   var links = List<Link>()
   for chain, length in recipe.chains {
@@ -152,8 +169,26 @@ fn plot(recipe: Recipe, flawed: [Thing], edit rng: Rng) -> List<Link> {
     }
   }
 
-  for _ in recipe.chains.size..recipe.accidents { links[rng.below(links.size)].other_victims += 1 }
+  if recipe.has_lure {
+    lay_lure(edit links, flawed[0], loans[rng.below(loans.size)].heir)
+  }
+
+  for _ in links.sum(link => link.accidents())..recipe.accidents {
+    links[rng.below(links.size)].other_victims += 1
+  }
+
   links
+}
+
+// A lure hardly ever comes by chance, so the last chain is laid out as one. Its mischief has three
+// victims, but came of a flaw that must go anyway, for an accident that will lie under the heir's
+// heart. The chain before harms the flawed thing, so that the flaw looks slow to reach.
+fn lay_lure(edit links: [Link], flawed: Thing, heir: Thing) {
+  bait = links.size - 1
+  links[bait].other_victims = 3
+  links[bait - 1].marked_victim = heir
+  links[bait - 2].marked_victim = flawed
+  links[bait - 2].other_victims = 0
 }
 
 // Returns the mischief, or none if a hazard finds nothing left to harm, since each thing has one
@@ -162,12 +197,14 @@ fn make_trouble(
   edit story: Story,
   cast: [Thing],
   culprits: [Thing],
-  flawed: [Thing],
+  loans: [Loan],
   recipe: Recipe,
   edit rng: Rng,
 ) -> List<Hazard>? {
   var antics = List<Hazard>(), previous: Hazard? = none
-  for link in plot(recipe, flawed, edit rng) {
+  links = plot(recipe, loans, edit rng)
+  reserved = [Thing.teapot] + links.filter_map(link => link.marked_victim)
+  for link in links {
     provoked_by = if link.is_provoked { previous } else { none }
     hazard = if link.flawed is some(thing) {
       mischief.botch(edit story, thing)
@@ -176,9 +213,14 @@ fn make_trouble(
     }
 
     if link.smashes_teapot { hazard.harm(edit story, :teapot) }
+    if link.marked_victim is some(victim) {
+      if story.is_harmed(victim) { return none }
+      hazard.harm(edit story, victim)
+    }
+
     for _ in 0..link.other_victims {
       bystanders = cast.filter(
-        thing => thing != :teapot and thing != hazard.culprit and not story.is_harmed(thing)
+        thing => not reserved.has(thing) and thing != hazard.culprit and not story.is_harmed(thing)
       )
       hazard.harm(edit story, try pick(bystanders, edit rng))
     }

@@ -11,6 +11,7 @@ pub table Evening | label: Str  | title: Str                 | lesson: Str {
   sunday          | "Sunday"    | "Pandemonium"              | "Everything has happened at once. There's a way through, as there always is."
   dusk            | "Dusk"      | "A flaw in the making"     | "One thing was made wrong. Undo its flaw, but no more, as a heart shares the step before."
   midnight        | "Midnight"  | "Warts and all"            | "Two flaws look alike, but a heart depends on one. Let that one stand, and cut its trouble further down."
+  dawn            | "Dawn"      | "False dawn"               | "The forecast that mends the most per rewind is a lure. Plan the whole way before you cast."
 }
 
 // What goes into an evening's rooms.
@@ -27,6 +28,8 @@ pub data Recipe {
   // Flaws of each kind. Each takes the place of the first piece of mischief in one of the chains.
   must_go: Int = 0,
   must_stay: Int = 0,
+  // Whether the best-looking forecasts at the start all put par out of reach.
+  has_lure: Bool = false,
   // How many rewinds the shortest plan takes.
   par: Int,
 }
@@ -41,6 +44,7 @@ pub table recipe_for(evening: Evening) -> Recipe {
   :sunday    => Recipe { things: 8, chains: [3, 2, 2], accidents: 7, early: 2, burying: 2, lucky: 2, par: 5 }
   :dusk      => Recipe { things: 6, chains: [2, 2], accidents: 5, early: 0, burying: 2, must_go: 1, par: 3 }
   :midnight  => Recipe { things: 7, chains: [2, 2, 1], accidents: 6, early: 0, burying: 1, must_go: 1, must_stay: 1, par: 4 }
+  :dawn      => Recipe { things: 7, chains: [2, 2, 2], accidents: 7, early: 1, must_go: 1, must_stay: 1, has_lure: true, par: 4 }
 }
 
 pub fn Evening.is_night(self) -> Bool { Int(self) > Int(Evening.sunday) }
@@ -51,5 +55,5 @@ pub fn Evening.ms_per_place(self) -> Int {
   1000 - 75 * Int(if @is_night() { Evening.friday } else { self })
 }
 
-// The last night goes on for as long as you like.
+// Dawn goes on for as long as you like.
 pub fn Evening.next(self) -> Evening { Evening.all.get(Int(self) + 1) else self }

@@ -1,5 +1,6 @@
 import test_tabs { BrowserTab, css }
 
+import ./evenings { Evening }
 import ./player { follow_answer, open_room, result_of, rewind }
 
 with test_tabs
@@ -50,6 +51,55 @@ test "at Midnight the answer leaves the shared flaw standing, and undoes the oth
   follow_answer(tab)
   expect result_of(tab).starts_with("3 of 3 stars.")
   expect tab.count(css("#bead-6.undone")) == 0 and tab.count(css("#bead-8.undone")) == 1
+  expect tab.is_focused("On to Dawn")
+}
+
+// In Dawn 1, the owl's taking off is event 23, and no other forecast mends as much per rewind.
+test "at Dawn the best-looking forecast costs a star, and the answer earns all three" {
+  set_time_limit(120s)
+  tab = open_room(:dawn, 1)
+  expect forecast_of(tab, 23)[1]
+    == "1 rewind would undo 4 events, mending 3 accidents and losing nothing precious."
+  for label in ["Owl", "Owl", "Teapot", "Broom", "Broom"] { rewind(tab, label) }
+  expect result_of(tab)
+    == "2 of 3 stars. Mended, the long way. That took 5 rewinds. It can be done in 4."
+
+  tab.click("Restart")
+  follow_answer(tab)
+  expect result_of(tab).starts_with("3 of 3 stars.")
+  tab.click("Another Dawn")
+  expect tab.is_visible("False dawn") and not tab.is_visible("Dawn, room 1")
+}
+
+const perfect_week =
+  `"monday":3,"tuesday":3,"wednesday":3,"thursday":3,"friday":3,"saturday":3,"sunday":3`
+
+fn stars_shown(tab: BrowserTab) -> List<Int> {
+  Evening.all.map(evening => tab.count(css("#evening-{evening.name} .earned")))
+}
+
+test "a week that was saved before the nights is kept, and a bare address goes on to Dusk" {
+  tab = open_room(:monday, 1)
+  tab.store(:local, "progress", "\{\"best\":\{{perfect_week}}}")
+  tab.visit("/")
+  expect tab.address().starts_with("/?evening=dusk&room=")
+  expect stars_shown(tab) == [3, 3, 3, 3, 3, 3, 3, 0, 0, 0]
+
+  follow_answer(tab)
+  tab.visit("/")
+  expect tab.address().starts_with("/?evening=midnight&room=")
+  expect stars_shown(tab) == [3, 3, 3, 3, 3, 3, 3, 3, 0, 0]
+}
+
+test "once all ten have a star, a bare address opens Dawn" {
+  tab = open_room(:monday, 1)
+  tab.store(
+    :local,
+    "progress",
+    "\{\"best\":\{{perfect_week},\"dusk\":1,\"midnight\":2,\"dawn\":1}}",
+  )
+  tab.visit("/")
+  expect tab.address().starts_with("/?evening=dawn&room=")
 }
 
 test "a flaw's threads are red to its accidents and mischief, and plain to a heart that shares it" {

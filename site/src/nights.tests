@@ -3,9 +3,10 @@
 import ./dealer
 import ./evenings { Evening }
 import ./events { Event }
+import ./lure
 import ./things { Thing }
 
-const nights: List<Evening> = [:dusk, :midnight]
+const nights: List<Evening> = [:dusk, :midnight, :dawn]
 
 fn bit(id: Int) -> Int { 1 << id }
 
@@ -83,6 +84,37 @@ fn flaws_of(past: [Event]) -> List<Int> {
   List.filled_by(past.size, id => id).filter(id => past[id].is_flaw)
 }
 
+// What rewinding to a bead undoes at the start, and how many rewinds that takes.
+fn rewound_to(past: [Event], bead: Int) -> (Int, Int) {
+  var undone = 0, rewinds = 0
+  for id in reverse bead..past.size {
+    if past[id].thing != past[bead].thing or (undone & bit(id)) != 0 { continue }
+    undone |= spread(past, id)
+    rewinds += 1
+  }
+
+  (undone, rewinds)
+}
+
+// For each bead that looks best at the start, the fewest rewinds in all that earn two stars from
+// it.
+fn totals_after_lures(past: [Event]) -> List<Int?> {
+  safe = List
+    .filled_by(past.size, id => rewound_to(past, id))
+    .filter(((undone, _)) => (undone & hearts(past)) == 0)
+
+  // No thing has more than six beads, so sixtieths are exact.
+  rates =
+    safe.map(((undone, rewinds)) => 60 * Int((undone & accidents(past)).count_ones()) / rewinds)
+  var totals = List<Int?>()
+  for at, (undone, rewinds) in safe {
+    if rates[at] != rates.max() { continue }
+    totals.push(clean_endings(past, undone).first().map(((_, more)) => rewinds + more))
+  }
+
+  totals
+}
+
 // slow/every_night.sh calls this too.
 fn broken_rule(night: Evening, number: Int) -> Text? {
   room = dealer.deal(night, number)
@@ -106,6 +138,13 @@ fn broken_rule(night: Evening, number: Int) -> Text? {
     if not leads_to_accident(past, flaw) { return "a flaw leads to an accident" }
   }
 
+  if night == :dawn {
+    totals = totals_after_lures(past)
+    if totals.is_empty() or not totals.all(total => total is some(n) and n > par) {
+      return "the lure"
+    }
+  }
+
   none
 }
 
@@ -124,6 +163,18 @@ test "on each night, any of the nine things that can have a flaw may have the on
   }
 
   expect owners.size == 9
+}
+
+test "the dealer sees a lure in just the rooms where the model does" {
+  var lured = 0
+  for number in 1..=60 {
+    room = dealer.deal(:midnight, number)
+    is_lured = totals_after_lures(room.start.events).all(total => total != 4)
+    expect lure.is_set(room.start, room.things, 4) == is_lured
+    if is_lured { lured += 1 }
+  }
+
+  expect 0 < lured < 60
 }
 
 test "the week has no flaws" {

@@ -1,5 +1,6 @@
 import test_tabs { BrowserTab, css, open_blank_tab, role, wait }
 
+import ./evenings { Evening }
 import ./player { open_room, result_of, rewind, undone_count }
 
 with test_tabs
@@ -112,7 +113,7 @@ test "a phone on its side shows the seconds left, the rewinds and par all throug
   }
 
   rewind(tab, "Candle")
-  expect result_of(tab).starts_with("3 of 3 stars.")
+  expect result_of(tab).starts_with("3 of 3 stars.") and tab.is_focused("On to Dusk")
   expect tab.texts(css("#rewinds")) == ["5 rewinds, par 5"]
 }
 
@@ -152,6 +153,21 @@ test "on any screen, however a room begins, it and the button are in sight" {
 }
 
 fn scroll_to_histories(tab: BrowserTab) { tab.hover(css(".histories li:last-child")) }
+
+test "on the smallest phone, all ten can be chosen, and no label runs into the next" {
+  set_time_limit(120s)
+  tab = open_on_screen("/?evening=monday&room=1", 320, 568)
+  for evening in Evening.all {
+    tab.click("{evening.label}, 0 of 3 stars")
+    expect tab.texts(css(".room"))[0].starts_with(evening.label)
+    expect not tab.overflows_horizontally(css("html"))
+    expect not tab.overflows_horizontally(css("#evening-{evening.name}"))
+  }
+
+  buttons = tab.bounding_boxes(css("nav button"))
+  expect buttons.size == 10
+  for at, button in buttons { expect not buttons[..at].any(other => other.overlaps(button)) }
+}
 
 test "a screen that has room for everything isn't scrolled" {
   set_time_limit(120s)

@@ -30,10 +30,10 @@ pub fn Progress.record(edit self, evening: Evening, stars: Int) {
 }
 
 pub fn Progress.first_unmended(self) -> Evening {
-  claim @stars(result) == 0 or result == :midnight
+  claim @stars(result) == 0 or result == :dawn
   claim every earlier: Evening {
     if Int(earlier) < Int(result) { @stars(earlier) != 0 }
   }
 
-  Evening.all.first_where(evening => @stars(evening) == 0) else :midnight
+  Evening.all.first_where(evening => @stars(evening) == 0) else :dawn
 }

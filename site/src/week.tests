@@ -84,7 +84,7 @@ test "two tabs that are open at once each save their stars, under the evening th
   rewind(other, "Owl")
   for tab in [one, other, open_tab("/")] {
     expect Evening.all.map(evening => tab.count(css("#evening-{evening.name} .earned")))
-      == [2, 3, 0, 0, 0, 0, 0, 0, 0]
+      == [2, 3, 0, 0, 0, 0, 0, 0, 0, 0]
   }
 }
 
@@ -101,6 +101,6 @@ test "a saved score that no round could earn is ignored, and the others are kept
   tab.store(:local, "progress", `{"best":{"monday":-1,"tuesday":99,"friday":2}}`)
   tab.visit("/")
   expect Evening.all.map(evening => tab.count(css("#evening-{evening.name} .earned")))
-    == [0, 0, 0, 0, 2, 0, 0, 0, 0]
+    == [0, 0, 0, 0, 2, 0, 0, 0, 0, 0]
   expect tab.attribute(css("nav [aria-current=true]"), "aria-label") == "Monday, 0 of 3 stars"
 }

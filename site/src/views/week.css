@@ -18,10 +18,7 @@ nav button {
   line-height: 1.2;
 }
 
-nav .night {
-  flex: auto;
-  font-style: italic;
-}
+nav .night { font-style: italic; }
 
 nav small { font-size: 0.7rem; }
 nav button:hover { background: var(--panel); }

@@ -19,8 +19,12 @@ const tea_things: List<Thing> = [:teapot, :cozy]
 pub fn deal(evening: Evening, number: Int) -> Room {
   claim result.plan.size == evenings.recipe_for(evening).par
 
-  // It has just the flaws that its evening calls for. Any that isn't shared must go (room.stet).
-  claim has_flaws(result.start.events, evenings.recipe_for(evening))
+  // The week has no flaws. Each night has one that isn't shared, and so must go (room.stet).
+  claim match evening {
+    :dusk => has_flaws(result.start.events, 1, 0)
+    :midnight | :dawn => has_flaws(result.start.events, 1, 1)
+    else => has_flaws(result.start.events, 0, 0)
+  }
 
   // When the game says that it can't be done in fewer, that's true.
   claim every other: List<Thing> {
@@ -33,10 +37,9 @@ pub fn deal(evening: Evening, number: Int) -> Room {
   }
 }
 
-spec fn has_flaws(past: [Event], recipe: Recipe) -> Bool {
+spec fn has_flaws(past: [Event], unshared: Int, shared: Int) -> Bool {
   found = range_list(0, past.size).filter(id => past[id].is_flaw)
-  found.size == recipe.must_go + recipe.must_stay
-    and found.count(id => is_shared(past, id)) == recipe.must_stay
+  found.size == unshared + shared and found.count(id => is_shared(past, id)) == shared
 }
 
 // An evening has no loans or flaws, and draws no random numbers for them.
@@ -83,9 +86,14 @@ fn draft(evening: Evening, edit rng: Rng) -> Room? {
 
 // Room.of would refuse unfair flaws too, but only after the far slower search for a plan.
 fn has_right_flaws(past: [Event], recipe: Recipe) -> Bool {
-  claim if result { has_flaws(past, recipe) }
+  claim if result { has_flaws(past, recipe.must_go, recipe.must_stay) }
 
-  found = events.ids_where(past, event => event.is_flaw)
+  var found = List<Int>()
+  for id, event in past {
+    invariant found == range_list(0, id).filter(other => past[other].is_flaw)
+
+    if event.is_flaw { found.push(id) }
+  }
 
   // A room that one flaw accounts for would be over before there was anything else to think about.
   for flaw in found {

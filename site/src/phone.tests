@@ -166,7 +166,9 @@ test "on the smallest phone, all ten can be chosen, and no label runs into the n
 
   buttons = tab.bounding_boxes(css("nav button"))
   expect buttons.size == 10
-  for at, button in buttons { expect not buttons[..at].any(other => other.overlaps(button)) }
+  for at, button in buttons {
+    expect not buttons[..at].any(other => other.overlaps(button))
+  }
 }
 
 test "a screen that has room for everything isn't scrolled" {

@@ -176,24 +176,10 @@ proof fn strikes_nothing_guarded(past: [Event], flaw: Int, rewinds: [Thing]) {
       if stems_from(past, id, later) and stems_from(past, later, root) {
         stems_from(past, id, root)
       }
-    } by {
-      stems_by_way_of(past, id, later, root)
     }
   }
 
   prove not is_guarded(past, flaw, struck)
-}
-
-proof fn stems_by_way_of(past: [Event], id: Int, middle: Int, root: Int) {
-  require stems_from(past, id, middle) and stems_from(past, middle, root)
-  decreases id
-  claim stems_from(past, id, root)
-
-  prove every cause in past[id].causes {
-    if 0 <= cause < id and stems_from(past, cause, middle) { stems_from(past, cause, root) }
-  } by {
-    stems_by_way_of(past, cause, middle, root)
-  }
 }
 
 pub proof fn stems_all_the_same(past: [Event], id: Int, root: Int) {

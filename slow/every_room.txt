@@ -61,3 +61,30 @@ fingerprint(:sunday, 5556, 1111) => "a8f6628d4d1a"
 fingerprint(:sunday, 6667, 1111) => "180059415433"
 fingerprint(:sunday, 7778, 1111) => "a1517bdbbe15"
 fingerprint(:sunday, 8889, 1111) => "85901b2d31f5"
+fingerprint(:dusk, 1, 1111) => "423a3c304751"
+fingerprint(:dusk, 1112, 1111) => "cbaad9eddb46"
+fingerprint(:dusk, 2223, 1111) => "e3862e03d6a9"
+fingerprint(:dusk, 3334, 1111) => "e8ea543b1acb"
+fingerprint(:dusk, 4445, 1111) => "7e62e2638add"
+fingerprint(:dusk, 5556, 1111) => "98d53fd3ab8e"
+fingerprint(:dusk, 6667, 1111) => "83c963271ac2"
+fingerprint(:dusk, 7778, 1111) => "21330bb211fd"
+fingerprint(:dusk, 8889, 1111) => "6f3d84ede4c8"
+fingerprint(:midnight, 1, 1111) => "acd5e5960e4c"
+fingerprint(:midnight, 1112, 1111) => "64311d27344d"
+fingerprint(:midnight, 2223, 1111) => "2f1fe510353e"
+fingerprint(:midnight, 3334, 1111) => "3949c3f3f801"
+fingerprint(:midnight, 4445, 1111) => "2cea3776a69b"
+fingerprint(:midnight, 5556, 1111) => "8f75020e4bd8"
+fingerprint(:midnight, 6667, 1111) => "1efe8922a168"
+fingerprint(:midnight, 7778, 1111) => "d3fd4952305c"
+fingerprint(:midnight, 8889, 1111) => "e3d961b0e0a3"
+fingerprint(:dawn, 1, 1111) => "9a7f8bca296f"
+fingerprint(:dawn, 1112, 1111) => "bc7731ae0e76"
+fingerprint(:dawn, 2223, 1111) => "15151464d9bb"
+fingerprint(:dawn, 3334, 1111) => "74eb1604ef2a"
+fingerprint(:dawn, 4445, 1111) => "ecfac76449c1"
+fingerprint(:dawn, 5556, 1111) => "e0a14925c700"
+fingerprint(:dawn, 6667, 1111) => "e98c36606548"
+fingerprint(:dawn, 7778, 1111) => "94ce52afca75"
+fingerprint(:dawn, 8889, 1111) => "900251a0d286"

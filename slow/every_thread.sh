@@ -11,8 +11,8 @@ check_third() {
   done
 }
 
-for evening in monday tuesday wednesday thursday friday saturday sunday; do
+for evening in monday tuesday wednesday thursday friday saturday sunday dusk midnight dawn; do
   faults=$(for start in 1 3334 6667; do check_third "$evening" "$start" & done; wait)
   [ "$(echo "$faults" | grep -c '=> \[\]$')" = 33 ] || { echo "$faults"; exit 1; }
 done
-echo "The threads of all 69,993 rooms are clear."
+echo "The threads of all 99,990 rooms are clear."

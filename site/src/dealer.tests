@@ -13,7 +13,7 @@ test "a room's number decides it" {
 fn outline(room: Room) -> List<Text> {
   past = room.start.events.map(event => {
     kind = match event.kind {
-      :making => "making"
+      :making => if event.is_flaw { "flaw" } else { "making" }
       :mischief => "mischief"
       :accident(harm) => harm.name
       :keepsake => "keepsake"
@@ -44,6 +44,9 @@ test "the first and last twenty rooms of each evening are the ones that were pub
     (Evening.friday, "8968bb0f0fc7", "24e49593c5ff"),
     (Evening.saturday, "a2a6bd92a3b9", "8a9ce1a9bfd0"),
     (Evening.sunday, "c9eb4b9188b2", "d0b860d801c8"),
+    (Evening.dusk, "4f9b2d8e4aec", "8e99e460104e"),
+    (Evening.midnight, "44b9ab9b87e9", "73ff7333b92b"),
+    (Evening.dawn, "fc54ea5f26dd", "0c586b50ab08"),
   )
   expect fingerprint(evening, 1, 20) == first
   expect fingerprint(evening, 9980, 20) == last

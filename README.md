@@ -24,7 +24,8 @@ only been tried in Chromium.
 ## How to play
 
 - **Hold the button, or Space,** as the wand passes a thing. Its history is a string of beads, and
-  the one nearest the wand goes first. Each rewind in a hold comes sooner than the last, up to a limit.
+  the one nearest the wand goes first. Each rewind in a hold comes sooner than the last, up to a
+  limit.
 - **Undo the red accidents and spare the gold hearts,** and then let go. Arrows lead from an event to
   what depended on it. Point at a bead, tap it, or Tab to its line in a history to see what would go.
 - **Take your time at first.** The wizard sets out at your first press, and waits while the help is
@@ -59,11 +60,13 @@ kinds of flaw look alike:
 | Midnight | 7 | 4 | One that must go, and one that must stay |
 | Dawn | 7 | 4 | As at Midnight, with a lure |
 
-**The lure:** of the beads whose forecast at the start loses nothing precious, take those that mend the
-most accidents per rewind. Rewinding to any of them first puts par out of reach.
+**The lure:** of the beads whose forecast at the start loses nothing precious, take those that mend
+the most accidents per rewind. Rewinding to any of them first puts par out of reach.
 
 The nights are open from the start, and the wand swings at Friday's pace. They have shared pasts that
-the week doesn't, since the week's addresses have to open the rooms that they always have.
+the week doesn't, since the week's addresses have to open the rooms that they always have. A flaw is
+always the second step of a making, so its place doesn't tell which kind it is. No flaw accounts for
+all of a room's accidents, and a flawed thing gets up to no mischief of its own.
 
 ## The rules that it keeps
 
@@ -90,28 +93,42 @@ These are proved, for any history and any rewinds. The claims rest on undoing.st
   verdict.stet).
 - Nobody who has undone any step in the making of the knitting or the supper gets more than one star
   (round.stet).
+- **Nobody earns two stars without undoing the flaw that must go,** or after undoing one that must
+  stay (round.stet and flaws.stet).
 - Recording a round never lowers a best score, or changes another evening's. A saved score that no
   round could earn counts as none (progress.stet).
+- The evening that's picked for a bare address is the first of the ten with no star, or else Dawn
+  (progress.stet).
 - A forecast lists just the events that its rewinds would undo, and the report of a rewind just those
   that it undid. Both count the accidents and name the treasures among them (forecast.stet).
 
 These are checked whenever a room is made, and the proof says that no room exists without passing
-(room.stet). The dealer throws away a story that fails, and writes another.
+(room.stet and dealer.stet). The dealer throws away a story that fails, and writes another.
 
 - **Every room can be mended without touching the events marked as precious.** Each room carries a
   list of rewinds that does so, and that doesn't unmake the teapot, the knitting or the supper.
 - Each step in the making of the knitting or the supper has that thing's heart, or leads to it.
 - It has a smashed teapot and something precious. Its shelves hold each thing that has a history,
   once, and nothing else.
+- Each flaw is a step in the making of a thing that has no heart and no other flaw. Either it's
+  shared, or it must go and the step just before it is shared.
+- Each night has one flaw that must go, and Midnight and Dawn have one that must stay. The week has
+  none.
 
 The proofs are about calls that return, and they stop where the page begins. These are only tested:
 
 - That dealing always ends, and that an address opens the room that it always has, apart from its
-  wording. The tests have fingerprints of 40 rooms of each evening, and open one of each on the page.
-  `slow/every_room.sh` compares all 69,993, which takes up to half an hour.
+  wording. The tests have fingerprints of 40 rooms of each evening and night, and open one of each on
+  the page. `slow/every_room.sh` compares all 99,990, which takes up to half an hour.
+- That Dawn has its lure, that a flaw leads to an accident, and that each night has the right number
+  of things. A plain model checks those, par and the flaws by trying every way to play. The tests give
+  it 50 rooms of each night, and `slow/every_night.sh` gives it them all. They also find that, on each
+  night, the flaw that must go can belong to any of nine things.
 - That a story's causes and hearts are the ones that its words tell of. To the proofs, an event
   depends on whatever is listed as its causes, and is precious if it's marked. Each piece of mischief
-  is tried as the cause of more mischief, an accident and a lucky keepsake, for every thing.
+  is tried as the cause of more mischief, an accident and a lucky keepsake, for every thing, and each
+  flaw as the cause of mischief and an accident.
+- What there is to make again, and what the wizard says of it.
 - That once the knitting or the supper has been unmade at all, no forecast or report says "losing
   nothing precious". If no further heart goes, it says "nothing else precious".
 - That a thread and its arrowhead touch only the thread's own two beads, and that both of its ends
@@ -125,15 +142,18 @@ The proofs are about calls that return, and they stop where the page begins. The
   keys or fingers hold the button, the spell lasts until both let go.
 - What the page shows: the beads, threads, counts and endings, and a forecast's wording. The room and
   the button fit together on screens from 320 by 568 up, either way round. As the page opens and as
-  each round begins, it scrolls just far enough to show them both.
+  each round begins, it scrolls just far enough to show them both. On a sideways phone, the seconds
+  left, the rewinds and par are above the button during play.
 - That a chime that can't sound when it's due is dropped, and that the others do sound. It's proved
   that a note is only played once the speaker has said that it's awake (sound.stet). The tests listen
   to a fake speaker, and none can observe what the browser's own does (speaker.stet).
 - That a held Enter doesn't dismiss the verdict. Stet sees to that itself, so there's no code for it.
 
-The drawings and the wording of the stories were checked by eye. The chimes play without error in a
-test, but nobody has listened to them. Timing the wand takes sight, so the game can't be played with
-a screen reader alone.
+The drawings and the wording of the stories were checked by eye, and so was the dark edge that shows
+which red or gold thread passes over which. Opening was timed by hand: the night rooms that take the
+most drafts to deal were drawn within 0.4 s, in Chromium on a desktop machine. The chimes play without
+error in a test, but nobody has listened to them. Timing the wand takes sight, so the game can't be
+played with a screen reader alone.
 
 ## Where things are
 
@@ -141,9 +161,9 @@ All of the code is in site/src.
 
 | Files | What they hold |
 |-|-|
-| events, timeline, room, wand, round, verdict, progress | The rules, with no vars or views |
+| events, timeline, flaws, room, wand, round, verdict, progress | The rules, with no vars or views |
 | undoing, distance | Definitions and lemmas for the proofs, which never run |
-| things, lore, mischief, story, evenings, solver, dealer | How rooms are invented |
+| things, lore, mischief, story, evenings, solver, lure, dealer | How rooms are invented |
 | choice, condition, forecast, layout, threads, remarks, words | Plain functions that work out what to show |
 | game, inspection, sound, speaker | The page's state, and its chimes |
 | app, views/, art/ | The views and the drawings |

@@ -47,6 +47,8 @@ main {
   min-height: 6rem;
 }
 
+.clock { display: none; }
+
 aside {
   display: grid;
   grid-template-columns: minmax(0, 1fr);
@@ -110,5 +112,7 @@ aside {
     gap: 0.5rem;
   }
 
-  .console :global(p.figures) { font-size: 0.82rem; }
+  /* The ledger is below the screen, so during play its figures are above the button instead. */
+  .clock { display: block; font-size: 0.82rem; }
+  .play:has(.clock) + aside :global(.figures) { display: none; }
 }

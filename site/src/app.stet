@@ -50,7 +50,7 @@ view Page() {
           if game.phase == :over {
             <ending.Result/>
           } else {
-            if ledger.are_figures_by_button { <Figures/> }
+            <div class="clock"><Figures/></div>
             <HoldButton/>
             <Caption/>
           }

@@ -13,7 +13,7 @@ test "mending the room at par earns three stars, and leads to the next evening" 
   tab.press("enter")
   expect tab.is_visible("One thing led to another")
   rewind(tab, "Teapot")
-  expect tab.texts(css("#rewinds")) == ["1 rewind, par 2"]
+  expect tab.texts(css(".rewinds")) == ["1 rewind, par 2"]
 }
 
 test "undoing the accidents one by one earns two" {

@@ -23,7 +23,7 @@ test "the supper is lost with the candle that lit its fire" {
   tab = open_room(:thursday, 66)
   rewind(tab, "Candle", count: 3)
   expect result_of(tab) == lost_supper
-  expect tab.texts(css("#rewinds")) == ["3 rewinds, par 3"]
+  expect tab.texts(css(".rewinds")) == ["3 rewinds, par 3"]
 }
 
 test "knitting with no scarf has a heart, and the round goes on once that's lost" {

@@ -13,7 +13,7 @@ test "the ledger strikes out what's mended and what's lost, and counts rewinds" 
   rewind(tab, "Supper", count: 2)
   expect tab.texts(css("#accidents del")) == ["tangled supper"]
   expect tab.texts(css("#treasures del")) == ["the supper"]
-  expect tab.texts(css("#rewinds")) == ["2 rewinds, par 1"]
+  expect tab.texts(css(".rewinds")) == ["2 rewinds, par 1"]
 }
 
 test "the wizard sets out at the first spell, and stands still while the tab is hidden" {

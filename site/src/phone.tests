@@ -83,7 +83,7 @@ fn open_on_screen(address: Str, width: Int, height: Int) -> BrowserTab {
 // The parts of the game that aren't wholly on the screen, as it's scrolled now.
 fn out_of_sight(tab: BrowserTab, width: Int, height: Int) -> List<Text> {
   var parts: List<Text> = [".stage", "#hold"]
-  if height < width and height <= 512 { parts += ["[role=timer]", "#rewinds"] }
+  if height < width and height <= 512 { parts += [".clock [role=timer]", ".clock .rewinds"] }
   parts.filter(part => {
     box = tab.bounding_box(css(part))
     box.x < 0.0 or box.y < 0.0 or box.x + box.width > F64(width) or box.y + box.height > F64(height)
@@ -108,13 +108,13 @@ test "a phone on its side shows the seconds left, the rewinds and par all throug
   for at, label in ["Cat", "Cat", "Supper", "Supper"] {
     rewind(tab, label)
     expect out_of_sight(tab, width, height) == []
-    expect tab.texts(css("#rewinds")) == ["{(at + 1).with_noun("rewind", "rewinds")}, par 5"]
+    expect tab.texts(css(".rewinds")) == ["{(at + 1).with_noun("rewind", "rewinds")}, par 5"]
     expect tab.texts(role(:timer))[0].starts_with("He's home in ")
   }
 
   rewind(tab, "Candle")
   expect result_of(tab).starts_with("3 of 3 stars.") and tab.is_focused("On to Dusk")
-  expect tab.texts(css("#rewinds")) == ["5 rewinds, par 5"]
+  expect tab.texts(css(".rewinds")) == ["5 rewinds, par 5"]
 }
 
 test "the clock goes beside the button when the phone is turned, and back again" {
@@ -122,7 +122,7 @@ test "the clock goes beside the button when the phone is turned, and back again"
   tab = open_on_screen("/?evening=monday&room=1", 390, 844)
   for (width, height, home) in [(844, 390, ".console"), (390, 844, ".panel")] {
     tab.resize(width, height)
-    expect tab.count(role(:timer)) == 1
+    expect tab.texts(role(:timer)).size == 1
     expect tab.texts(css("{home} [role=timer]")) == ["The wizard is 20 s away"]
   }
 }

@@ -14,8 +14,7 @@
   display: flex;
   justify-content: space-between;
   margin: 0;
-  font-size: 0.9rem;
-  line-height: 1.35;
+  font-size: inherit;
   font-variant-numeric: tabular-nums;
 }
 

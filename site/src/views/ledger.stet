@@ -3,27 +3,12 @@ import ../art/wizard { Wizard }
 import ../game
 import ./beads
 
-// The screens on which app.css puts the button beside the picture.
-const sideways_phone = "(max-height: 32rem) and (orientation: landscape)"
-
-var is_sideways = Window.matches_media(sideways_phone)
-
-task follow_screen {
-  loop {
-    await Window.wait_for(["resize"])
-    @is_sideways = Window.matches_media(sideways_phone)
-  }
-}
-
-// There the ledger is below the screen during play.
-pub live are_figures_by_button = @is_sideways and game.phase != :over
-
 live seconds_left = game.current.seconds_left()
 
 pub view Ledger() {
   <section class="panel">
     <Road/>
-    if not @are_figures_by_button { <Figures/> }
+    <Figures/>
     <div class="tally">
       <h3><beads.Symbol sort={:accident}/>"Undo"</h3>
       <ul id="accidents">
@@ -54,7 +39,7 @@ pub view Figures() {
         :over => "The wizard is home"
       }
     </span>
-    <span id="rewinds">
+    <span class="rewinds">
       "{game.rewound.size.with_noun("rewind", "rewinds")}, par {game.room.plan.size}"
     </span>
   </p>

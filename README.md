@@ -27,7 +27,8 @@ only been tried in Chromium.
   the one nearest the wand goes first. Each rewind in a hold comes sooner than the last, up to a
   limit.
 - **Undo the red accidents and spare the gold hearts,** and then let go. Arrows lead from an event to
-  what depended on it. Point at a bead, tap it, or Tab to its line in a history to see what would go.
+  what depended on it, and every thread that ends at a heart is gold. Point at a bead, tap it, or Tab
+  to its line in a history to see what would go.
 - **Take your time at first.** The wizard sets out at your first press, and waits while the help is
   open or the tab is hidden.
 - **Earn a star** for mending the room, a second for losing nothing precious, and a third for using
@@ -40,6 +41,22 @@ There are seven evenings and three nights, each with 9,999 numbered rooms that a
 twelve things. The address names the room, so you can send it to a friend, and the help has its
 answer. Your best stars are kept in the browser, and a bare address opens the first of the ten that
 has none, or else Dawn. Outside the help, Space only ever casts, so press other buttons with Enter.
+
+## A favorite
+
+Before the first press, the button beside a thing's history makes it the **favorite**. The last step
+in its making gets a heart that's named for it, as in "the owl", and that's precious like any other.
+
+- There's one at most. Choosing another moves the heart, and the same button takes it off.
+- From the first press until the room is begun again, it can't be changed.
+- Restart and Try again keep it, and moving on to another room drops it.
+- The address names it, as in `?evening=monday&room=1&favorite=cozy`.
+- **Par and the answer spare the favorite.** In a few rooms that takes one more rewind, so par goes
+  up, and the wizard's walk is longer to match. Stars count toward the evening's best as usual.
+
+A thing can't be the favorite if it has a heart already, if it has a flaw of either kind, or if the
+room can't be mended without unmaking it. The page then says why, and nothing changes. An address that
+names such a thing, or anything that's not in the room, opens the room with no favorite.
 
 ## The nights
 
@@ -54,7 +71,7 @@ kinds of flaw look alike:
   so one rewind too many loses a heart.
 - One that **must stay** is shared itself, so its trouble has to be cut further down.
 
-| Night | Things | Par | Flaws |
+| Night | Things | Par, with no favorite | Flaws |
 |-|-|-|-|
 | Dusk | 6 | 3 | One that must go |
 | Midnight | 7 | 4 | One that must go, and one that must stay |

@@ -12,13 +12,13 @@
   pointer-events: none;
 }
 
-.dyed.trouble {
-  color: var(--accident);
+.dyed:is(.trouble, .golden) {
   stroke-width: 2.6;
   opacity: 1;
 }
 
-.dyed.lucky { color: var(--precious); }
+.dyed.trouble { color: var(--accident); }
+.dyed.golden { color: var(--precious); }
 
 .line {
   fill: none;
@@ -30,14 +30,14 @@
 .casing { fill: none; }
 
 /* A dark edge on each side of a thread breaks the ones that it passes over. */
-.trouble:not(.cut) .casing {
+:is(.trouble, .golden):not(.cut) .casing {
   stroke: var(--night);
   stroke-width: 7.5;
 }
 
-.trouble.doomed .casing { stroke-width: 9.5; }
+:is(.trouble, .golden).doomed .casing { stroke-width: 9.5; }
 
-.trouble .arrow {
+:is(.trouble, .golden) .arrow {
   stroke: var(--night);
   stroke-width: 2;
   stroke-linejoin: round;

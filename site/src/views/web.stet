@@ -66,7 +66,7 @@ view Dyed(thread: Thread, children: view(), ...g) {
   <g
     class="dyed"
     class.trouble={@cause.kind == :mischief or @is_flaws_doing}
-    class.lucky={@cause.kind == :mischief and @effect.is_precious()}
+    class.golden={@effect.is_precious()}
     class.doomed={@doomed.has(thread.cause) and @doomed.has(thread.effect)}
     class.cut={not game.timeline.stands(thread.effect)}
     ...

@@ -2,6 +2,7 @@
 import icons { Icon }
 
 import ./dealer
+import ./favorite
 import ./game
 import ./room { Room }
 import ./sound
@@ -17,8 +18,8 @@ import ./views/week { Briefing, Week }
 
 with Speaker = WebAudio {}
 
-// Every room that's played comes from the dealer, whose par is proved to be the least.
-claim never uses Room.of except [dealer.deal]
+// Every room that's played comes from one of these, whose par is proved to be the least.
+claim never uses Room.of except [dealer.deal, favorite.favor]
 
 // Every note goes through the one function that's proved not to leave it waiting.
 claim never uses Speaker.ring except [sound.chime]

@@ -17,7 +17,7 @@ const tea_things: List<Thing> = [:teapot, :cozy]
 
 // The same evening and number always give the same room.
 pub fn deal(evening: Evening, number: Int) -> Room {
-  claim result.plan.size == evenings.recipe_for(evening).par
+  claim result.plan.size == evenings.recipe_for(evening).par and result.favorite is none
 
   // The week has no flaws. Each night has one that isn't shared, and so must go (room.stet).
   claim match evening {

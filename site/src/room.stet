@@ -11,10 +11,12 @@ pub type Room {
   pub readonly things: List<Thing>,
   pub readonly start: Timeline,
   pub readonly plan: List<Thing>,
+  pub readonly favorite: Thing?,
 }
   claim @things.size > 0 and @start.undone.is_empty()
   claim is_shelved(@things, @start.events) and has_stakes(@start.events)
-  claim prizes_knitting_and_supper(@start.events)
+  claim prizes(@start.events, :knitting) and prizes(@start.events, :supper)
+  claim if @favorite is some(thing) { @things.has(thing) and prizes(@start.events, thing) }
   claim has_fair_flaws(@start.events)
   // Every room can be mended without touching the events marked as precious.
   claim puts_right(@start.events, [], @plan)
@@ -40,10 +42,10 @@ pub spec fn has_stakes(past: [Event]) -> Bool {
     and (any event in past { event.treasure is not none })
 }
 
-// Each step in the making of the knitting or the supper has that thing's heart, or leads to it.
-pub spec fn prizes_knitting_and_supper(past: [Event]) -> Bool {
+// Each step in the making of the thing has that thing's heart, or leads to it.
+pub spec fn prizes(past: [Event], thing: Thing) -> Bool {
   every step in 0..past.size {
-    if past[step].thing is :knitting | :supper and past[step].kind == :making {
+    if past[step].thing == thing and past[step].kind == :making {
       any heart in 0..past.size {
         past[heart].thing == past[step].thing
           and past[heart].treasure is not none
@@ -54,9 +56,17 @@ pub spec fn prizes_knitting_and_supper(past: [Event]) -> Bool {
 }
 
 // This is the only way to make a Room, so the code that invents histories needs no proof.
-pub fn Room.of(take things: List<Thing>, take start: Timeline, take plan: List<Thing>) -> Room? {
+pub fn Room.of(
+  take things: List<Thing>,
+  take start: Timeline,
+  take plan: List<Thing>,
+  favorite: Thing? = none,
+) -> Room? {
   claim if result is some(room) {
-    room.things == things and identical(room.start, start) and room.plan == plan
+    room.things == things
+      and identical(room.start, start)
+      and room.plan == plan
+      and room.favorite == favorite
   }
 
   past = start.events
@@ -70,8 +80,10 @@ pub fn Room.of(take things: List<Thing>, take start: Timeline, take plan: List<T
     if things[..place].has(thing) or past.all(event => event.thing != thing) { return none }
   }
 
+  if favorite is some(thing) and not things.has(thing) { return none }
   for step, event in past {
-    if event.is_housework() and not leads_to_own_heart(past, step) { return none }
+    is_prized = event.is_housework() or (event.thing == favorite and event.kind == :making)
+    if is_prized and not leads_to_own_heart(past, step) { return none }
   }
 
   if not flaws.are_fair(past) { return none }
@@ -79,7 +91,7 @@ pub fn Room.of(take things: List<Thing>, take start: Timeline, take plan: List<T
   end = start.after(plan)
   if not (end.is_mended() and end.is_unspoiled() and has_teapot(end)) { return none }
   if end.undone.any(id => past[id].is_housework()) { return none }
-  Room { things, start, plan }
+  Room { things, start, plan, favorite }
 }
 
 fn leads_to_own_heart(past: [Event], step: Int) -> Bool {

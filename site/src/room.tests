@@ -1,4 +1,4 @@
-import ./samples { dormouse, glazed, smashed, tea_time }
+import ./samples { dormouse, glazed, laced, sewn, smashed, spun, tea_time }
 
 const shelf: List<Thing> = [:teapot, :boots, :cozy]
 
@@ -59,4 +59,13 @@ test "each step in making the knitting or the supper has to lead to a heart of i
   past[heart].treasure = "it"
   start = Timeline.of(past) else panic("each cause is an earlier id")
   expect (Room.of(shelf + [thing], start, [:cozy]) is not none) == is_accepted
+}
+
+test "a favorite has to be in the room, and each step in its making has to lead to its own heart" {
+  expect Room.of(shelf, tea_time(), [:cozy], favorite: :cat) is none
+  (heart, is_accepted) = each((spun, false), (sewn, true), (laced, false))
+  var past = copy tea_time().events
+  past[heart].treasure = "it"
+  start = Timeline.of(past) else panic("the causes are the sample's")
+  expect (Room.of(shelf, start, [:cozy], favorite: :cozy) is not none) == is_accepted
 }

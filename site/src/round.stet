@@ -5,7 +5,7 @@ import ./room { Room }
 import ./things { Thing }
 import ./timeline { Timeline, goes_with_root }
 import ./undoing {
-  spares_knitting_and_supper, spares_precious, spares_teapot, undoes_accidents, undone_after,
+  spares_knitting_and_supper, spares_making, spares_precious, spares_teapot, undoes_accidents, undone_after,
 }
 import ./verdict { Verdict, has_teapot, judge }
 import ./wand { Wand }
@@ -115,6 +115,9 @@ pub fn Round.verdict(self) -> Verdict {
 
   // Whichever events have the hearts, unmaking the knitting or the supper costs two stars.
   claim if not spares_knitting_and_supper(past, end) { result.stars <= 1 }
+
+  // Nobody who has undone any step in the making of their favorite gets more than one star.
+  claim if @room.favorite is some(thing) and not spares_making(past, end, thing) { result.stars <= 1 }
 
   // Nobody earns two stars without undoing the flaw that must go, or after undoing one that's
   // shared.

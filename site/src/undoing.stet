@@ -56,6 +56,12 @@ pub spec fn spares_knitting_and_supper(events: [Event], undone: [Int]) -> Bool {
   }
 }
 
+pub spec fn spares_making(events: [Event], undone: [Int], thing: Thing) -> Bool {
+  every id in 0..events.size {
+    if events[id].thing == thing and events[id].kind == :making { not undone.has(id) }
+  }
+}
+
 // Whether these rewinds undo every accident and nothing precious.
 pub spec fn puts_right(events: [Event], undone: [Int], rewinds: [Thing]) -> Bool {
   end = undone_after(events, undone, rewinds)

@@ -1,11 +1,47 @@
 // The one thing that the player may mark as too dear to lose.
 import ./events { Event }
 import ./room { Room }
+import ./round { Round }
 import ./solver
 import ./things { Thing }
 import ./timeline { Timeline }
 
-pub type Refusal = absent | has_heart | has_flaw | has_to_go
+pub type Refusal = too_late | absent | has_heart | has_flaw | has_to_go
+
+// Both kinds of flaw get the same words, which mustn't tell which of them has to go.
+pub table why_not(thing: Thing, refusal: Refusal) -> Text {
+  _      | :too_late  => "After the first press, your favorite can't be changed until you begin again."
+  _      | :absent    => "The {thing.name} isn't in this room."
+  :boots | :has_heart => "The boots have a heart already."
+  _      | :has_heart => "The {thing.name} has a heart already."
+  _      | :has_flaw  => "There's a flaw in the making of the {thing.name}, and nothing flawed can have a heart."
+  _      | :has_to_go => "This room can't be mended without unmaking the {thing.name}."
+}
+
+// Makes this thing the favorite in place of any other, or takes its heart off if it's that already.
+pub fn toggled(played: Round, dealt: Room, thing: Thing) -> Round {
+  require dealt.favorite is none and dealt.things == played.room.things
+
+  // From the first press, the favorite can't be changed.
+  claim if played.phase != :studying { fails }
+  claim if succeeds {
+    result.phase == :studying and identical(result.wand, played.wand)
+  }
+
+  // Taking the heart off gives back the very room that was dealt, with its par and its answer.
+  claim if played.phase == :studying and played.room.favorite == thing {
+    succeeds and identical(result.room, dealt)
+  }
+
+  // A heart that moves leaves nothing behind.
+  claim if succeeds and played.room.favorite != thing {
+    result.room.favorite == thing
+      and gains_heart(dealt.start.events, thing, result.room.start.events)
+  }
+
+  if played.phase != :studying { fail Refusal.too_late }
+  played.moved_to(if played.room.favorite == thing { dealt } else { favor(dealt, thing) })
+}
 
 // The room as it was dealt, but with a heart on this thing. The dealer's answer may have unmade it,
 // so the room is solved again.

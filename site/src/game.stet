@@ -5,10 +5,13 @@ import storage
 import ./choice { Choice, rooms_per_evening }
 import ./dealer
 import ./evenings { Evening }
+import ./favorite { Refusal }
 import ./forecast
 import ./inspection
 import ./progress { Progress }
+import ./room { Room }
 import ./round { Round }
+import ./things { Thing }
 
 // Something that can hold the button down. Each finger or pen has an id of its own.
 pub type Grip = space | enter | mouse | touch(id: Int)
@@ -17,7 +20,10 @@ live saved = storage.slot("progress", Progress {})
 pub live earned = @saved.value
 
 pub var chosen = opening_choice()
-pub var current = new_round(@chosen)
+
+// The chosen room, with no favorite.
+var dealt = dealer.deal(@chosen.evening, @chosen.number)
+pub var current = new_round(@dealt)
 pub var is_reading_help = false
 var grips: List<Grip> = []
 var rounds_begun = 1
@@ -41,16 +47,20 @@ fn any_room(evening: Evening) -> Choice {
   Choice { evening, number: 1 + Random.below(rooms_per_evening) }
 }
 
-fn new_round(wanted: Choice) -> Round {
-  Round(dealer.deal(wanted.evening, wanted.number), wanted.evening.ms_per_place())
-}
+fn new_round(wanted: Room) -> Round { Round(wanted, @chosen.evening.ms_per_place()) }
 
 pub fn open_new_room(evening: Evening) {
   @chosen = any_room(evening)
-  begin(new_round(@chosen))
+  @dealt = dealer.deal(evening, @chosen.number)
+  begin(new_round(@dealt))
 }
 
-pub fn start_over() { begin(Round(@room, @chosen.evening.ms_per_place())) }
+pub fn start_over() { begin(new_round(@room)) }
+
+pub fn toggle_favorite(thing: Thing) -> Refusal? {
+  @current = favorite.toggled(@current, @dealt, thing) catch refusal { return refusal }
+  none
+}
 
 fn begin(take fresh: Round) {
   @current = fresh

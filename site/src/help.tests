@@ -21,6 +21,12 @@ test "the help says what may be unmade" {
   expect tab.has_text(role(:dialog), "You may unmake any other thing that has no heart")
 }
 
+test "the help has a line on favorites" {
+  tab = open_room(:monday, 1)
+  tab.click("How to play")
+  expect tab.has_text(role(:dialog), "the button beside a thing's history makes it your favorite")
+}
+
 test "the help shows a flaw's bead, and says what it is" {
   tab = open_room(:dusk, 1)
   tab.click("How to play")

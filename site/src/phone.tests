@@ -1,7 +1,7 @@
 import test_tabs { BrowserTab, css, open_blank_tab, role, wait }
 
 import ./evenings { Evening }
-import ./player { open_room, result_of, rewind, undone_count }
+import ./player { hearts, open_room, result_of, rewind, undone_count }
 
 with test_tabs
 
@@ -177,4 +177,28 @@ test "a screen that has room for everything isn't scrolled" {
   tab = open_on_screen("/?evening=sunday&room=42", width, height)
   tab.click("Restart")
   expect tab.bounding_box(css(".page")).y == 0.0
+}
+
+test "on the smallest phone, a favorite is chosen by touch, and the room is won around it" {
+  set_time_limit(120s)
+  tab = open_on_screen("/?evening=dawn&room=1", 320, 568)
+  for label in ["Moonflower", "Candle", "Cozy"] {
+    tab.tap(role(:tab, label))
+    tab.tap("Favorite")
+    expect not tab.overflows_horizontally(css("html"))
+  }
+
+  expect hearts(tab) == ["the teapot", "the cozy", "your letter", "the bloom", "the crown"]
+  for label in ["Teapot", "Broom", "Broom", "Owl"] { rewind(tab, label) }
+  expect result_of(tab).starts_with("3 of 3 stars.")
+  expect tab.texts(css("#unmade")) == ["To make again: the broom."]
+}
+
+test "on the smallest phone, the reason why a thing can't be the favorite is in sight" {
+  set_time_limit(120s)
+  tab = open_on_screen("/?evening=dawn&room=1", 320, 568)
+  tab.tap(role(:tab, "Broom"))
+  tab.tap("Favorite")
+  sentence = tab.bounding_box(css("#refusal"))
+  expect sentence.height > 0.0 and sentence.y + sentence.height <= 568.0
 }

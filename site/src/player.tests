@@ -49,3 +49,6 @@ pub fn follow_answer(tab: BrowserTab) {
     rewind(tab, thing.label)
   }
 }
+
+// What's listed under Spare.
+pub fn hearts(tab: BrowserTab) -> List<Text> { tab.texts(css("#treasures li")) }

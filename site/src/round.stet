@@ -5,7 +5,8 @@ import ./room { Room }
 import ./things { Thing }
 import ./timeline { Timeline, goes_with_root }
 import ./undoing {
-  spares_knitting_and_supper, spares_making, spares_precious, spares_teapot, undoes_accidents, undone_after,
+  spares_knitting_and_supper, spares_making, spares_precious, spares_teapot, undoes_accidents,
+  undone_after,
 }
 import ./verdict { Verdict, has_teapot, judge }
 import ./wand { Wand }
@@ -82,6 +83,14 @@ pub fn Round.new(take room: Room, ms_per_place: Int) -> Round {
   Round { timeline: room.start, wand, room }
 }
 
+// A round that hasn't begun, in another room with the same shelves. The wand swings on from where
+// it is.
+pub fn Round.moved_to(self, take room: Room) -> Round {
+  proved require @phase == :studying and room.things == @room.things
+
+  Round { timeline: room.start, wand: @wand, room }
+}
+
 pub fn Round.target(self) -> Thing { @room.things[@wand.place()] }
 pub fn Round.is_held(self) -> Bool { @hold is not none }
 
@@ -117,7 +126,9 @@ pub fn Round.verdict(self) -> Verdict {
   claim if not spares_knitting_and_supper(past, end) { result.stars <= 1 }
 
   // Nobody who has undone any step in the making of their favorite gets more than one star.
-  claim if @room.favorite is some(thing) and not spares_making(past, end, thing) { result.stars <= 1 }
+  claim if @room.favorite is some(thing) and not spares_making(past, end, thing) {
+    result.stars <= 1
+  }
 
   // Nobody earns two stars without undoing the flaw that must go, or after undoing one that's
   // shared.

@@ -37,6 +37,10 @@ pub view Help() {
       "The knitting and the supper are always precious. You may unmake any other thing that has no "
       "heart, and spotting that shortcut is part of the puzzle."
     </p>
+    <p>
+      "Before your first press, the button beside a thing's history makes it your favorite. That "
+      "gives it a heart to spare, which can raise par."
+    </p>
     <details>
       <summary>"Stuck? Peek at the answer"</summary>
       <p id="answer">

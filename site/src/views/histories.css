@@ -20,10 +20,33 @@
   padding: 0;
 }
 
-h3 {
+header {
+  display: flex;
+  align-items: center;
+  justify-content: space-between;
+  gap: 0.5rem;
   padding-bottom: 0.25rem;
-  font: 700 1.1rem var(--font-heading);
 }
+
+h3 { font: 700 1.1rem var(--font-heading); }
+
+.favorite {
+  flex: none;
+  border: 1px solid var(--edge);
+  background: none;
+  color: var(--paper);
+}
+
+.favorite[aria-pressed="true"] {
+  border-color: var(--precious);
+  color: var(--precious);
+}
+
+.favorite[aria-pressed="true"] :global(svg) { fill: currentColor; }
+.locked { opacity: 0.55; }
+
+#refusal { color: var(--precious); }
+#refusal:not(:empty) { padding-bottom: 0.25rem; }
 
 small {
   color: var(--dim);

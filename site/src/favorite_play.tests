@@ -1,0 +1,178 @@
+import test_tabs { BrowserTab, css, role, wait }
+
+import ./evenings { Evening }
+import ./player { follow_answer, hearts, open_room, result_of, rewind }
+
+with test_tabs
+
+const mondays_hearts: List<Text> = ["the teapot", "the supper", "the knitting", "the shoelaces"]
+
+fn toggle(tab: BrowserTab, label: Str) {
+  tab.click(role(:tab, label))
+  tab.click("Favorite")
+}
+
+// The lines with a heart, in the history that's showing.
+fn hearted_lines(tab: BrowserTab) -> List<Text> { tab.texts(css(".entry:has(.precious) span")) }
+
+fn forecast_for(tab: BrowserTab, line: Str) -> Text {
+  tab.hover(css(".entry", text: line))
+  tab.texts(css(".caption p"))[1]
+}
+
+fn refusal(tab: BrowserTab) -> Text { tab.texts(css("#refusal")).join("") }
+
+test "a favorite's heart is shown, listed and foretold, its stars count, and moving on drops it" {
+  tab = open_room(:monday, 1)
+  toggle(tab, "Cozy")
+  expect hearted_lines(tab) == ["Sewn into a tea cozy"] and tab.count(css("#bead-4 .precious")) == 1
+  expect hearts(tab).sorted() == (mondays_hearts + ["the cozy"]).sorted()
+  expect tab.attribute("Favorite", "aria-pressed") == "true"
+  expect forecast_for(tab, "Sewn into a tea cozy")
+    == "2 rewinds would undo 4 events, mending 2 accidents and losing the cozy."
+
+  rewind(tab, "Cozy")
+  expect result_of(tab).starts_with("3 of 3 stars.")
+  expect tab.attribute(css("#evening-monday"), "aria-label") == "Monday, 3 of 3 stars"
+  tab.click("On to Tuesday")
+  expect not hearts(tab).has("the cozy")
+}
+
+test "losing the favorite costs two stars, Try again keeps it, and the same button takes it off" {
+  tab = open_room(:monday, 1)
+  toggle(tab, "Cozy")
+  rewind(tab, "Cozy", count: 2)
+  expect result_of(tab) == "1 of 3 stars. Mended, at a price. You lost the cozy."
+  expect tab.texts(css("#unmade")) == ["To make again: the cozy."]
+  tab.click("Favorite")
+  expect refusal(tab) == too_late and result_of(tab).starts_with("1 of 3 stars.")
+
+  tab.click("Try again")
+  expect hearts(tab).has("the cozy")
+  toggle(tab, "Cozy")
+  expect hearts(tab) == mondays_hearts and tab.attribute("Favorite", "aria-pressed") == "false"
+  rewind(tab, "Cozy", count: 2)
+  expect result_of(tab).starts_with("2 of 3 stars.")
+}
+
+test "a favorite is lost with another thing's making that it depended on" {
+  tab = open_room(:tuesday, 34)
+  toggle(tab, "Owl")
+  tab.click(role(:tab, "Cozy"))
+  expect forecast_for(tab, "Knitted in stripes")
+    == "3 rewinds would undo 7 events, mending 2 accidents and losing the owl."
+  rewind(tab, "Cozy", count: 3)
+  rewind(tab, "Moonflower")
+  expect result_of(tab) == "1 of 3 stars. Mended, at a price. You lost the owl."
+  expect tab.texts(css("#unmade")) == ["To make again: the owl and the cozy."]
+}
+
+fn press_until_focused(tab: BrowserTab, key: Str, target: Str) {
+  for _ in 0..30 {
+    if tab.is_focused(target) { return }
+    tab.press(key)
+  }
+
+  panic("{key} never led to {target}")
+}
+
+fn show_by_keys(tab: BrowserTab, label: Str) {
+  press_until_focused(tab, "tab", css("[role=tab][aria-selected=true]"))
+  press_until_focused(tab, "right", role(:tab, label))
+}
+
+fn toggle_by_keys(tab: BrowserTab, label: Str) {
+  show_by_keys(tab, label)
+  press_until_focused(tab, "tab", "Favorite")
+  tab.press("enter")
+  expect tab.is_focused("Favorite")
+}
+
+test "the keyboard moves the heart, and is told why a thing can't have it" {
+  tab = open_room(:wednesday, 1)
+  usual = hearts(tab)
+  toggle_by_keys(tab, "Frog")
+  expect hearted_lines(tab) == ["Grew legs"]
+  toggle_by_keys(tab, "Boots")
+  expect hearted_lines(tab) == ["Stitched into boots"]
+  toggle_by_keys(tab, "Owl")
+  expect refusal(tab) == "The owl has a heart already."
+  expect hearts(tab).filter(name => not usual.has(name)) == ["the boots"]
+
+  show_by_keys(tab, "Frog")
+  expect hearted_lines(tab) == [] and refusal(tab) == ""
+  expect tab.texts(role(:timer))[0].starts_with("The wizard is ")
+}
+
+const too_late = "After the first press, your favorite can't be changed until you begin again."
+
+test "the favorite is fixed from the first press until Restart, and New room drops it" {
+  tab = open_room(:wednesday, 1)
+  toggle(tab, "Boots")
+  chosen = hearts(tab)
+  rewind(tab, "Frog")
+  for label in ["Frog", "Boots", "Teapot"] {
+    toggle(tab, label)
+    expect refusal(tab) == too_late and hearts(tab) == chosen
+  }
+
+  tab.click("Restart")
+  expect hearts(tab) == chosen and chosen.has("the boots") and refusal(tab) == ""
+  toggle(tab, "Frog")
+  expect hearts(tab).has("the frog") and not hearts(tab).has("the boots")
+  tab.click("New room")
+  expect not hearts(tab).has("the frog")
+}
+
+test "Space on the button casts as it does anywhere, and a press that undoes nothing fixes the favorite" {
+  tab = open_room(:monday, 1)
+  tab.click(role(:tab, "Cozy"))
+  tab.press_in("Favorite", "space")
+  expect tab.attribute("Hold to rewind", "aria-pressed") == "false" and tab.is_focused("Favorite")
+  tab.press("enter")
+  expect refusal(tab) == too_late and hearts(tab) == mondays_hearts
+}
+
+test "choosing a favorite leaves the wand where it is" {
+  tab = open_room(:monday, 1)
+  wait(3s)
+  toggle(tab, "Cozy")
+  expect tab.texts(css(".targeted")) == ["Supper"]
+}
+
+test "the page says why a thing that's flawed, or that has to be unmade, can't be the favorite" {
+  (evening, number, label, sentence) = each(
+    (Evening.monday, 1, "Boots", "The boots have a heart already."),
+    (
+      Evening.dawn,
+      1,
+      "Candle",
+      "There's a flaw in the making of the candle, and nothing flawed can have a heart.",
+    ),
+    (Evening.dusk, 101, "Frog", "This room can't be mended without unmaking the frog."),
+  )
+  tab = open_room(evening, number)
+  usual = hearts(tab)
+  toggle(tab, label)
+  expect refusal(tab) == sentence and hearts(tab) == usual
+}
+
+// The wizard's walk gains a swing to and fro past six things, at 700 ms each.
+test "where the favorite rules out a shortcut, par, the time and the answer all follow it" {
+  tab = open_room(:dusk, 249)
+  toggle(tab, "Spellbook")
+  expect tab.is_visible("0 rewinds, par 4") and tab.is_visible("The wizard is 44 s away")
+  follow_answer(tab)
+  expect result_of(tab).ends_with("That took 4 rewinds, and can't be done in fewer.")
+
+  tab.click("Try again")
+  toggle(tab, "Spellbook")
+  expect tab.is_visible("0 rewinds, par 3") and tab.is_visible("The wizard is 36 s away")
+}
+
+test "a thread to the favorite's heart turns gold" {
+  tab = open_room(:tuesday, 17)
+  gold = tab.count(css(".thread.golden"))
+  toggle(tab, "Spellbook")
+  expect tab.count(css(".thread.golden")) == gold + 1
+}

@@ -1,4 +1,4 @@
-import test_tabs { BrowserTab, css, role, wait }
+import test_tabs { BrowserTab, css, open_tab, role, wait }
 
 import ./evenings { Evening }
 import ./player { follow_answer, hearts, open_room, result_of, rewind }
@@ -28,6 +28,7 @@ test "a favorite's heart is shown, listed and foretold, its stars count, and mov
   expect hearted_lines(tab) == ["Sewn into a tea cozy"] and tab.count(css("#bead-4 .precious")) == 1
   expect hearts(tab).sorted() == (mondays_hearts + ["the cozy"]).sorted()
   expect tab.attribute("Favorite", "aria-pressed") == "true"
+  expect tab.address() == "/?evening=monday&room=1&favorite=cozy"
   expect forecast_for(tab, "Sewn into a tea cozy")
     == "2 rewinds would undo 4 events, mending 2 accidents and losing the cozy."
 
@@ -35,12 +36,12 @@ test "a favorite's heart is shown, listed and foretold, its stars count, and mov
   expect result_of(tab).starts_with("3 of 3 stars.")
   expect tab.attribute(css("#evening-monday"), "aria-label") == "Monday, 3 of 3 stars"
   tab.click("On to Tuesday")
-  expect not hearts(tab).has("the cozy")
+  expect not hearts(tab).has("the cozy") and not tab.address().contains("favorite")
 }
 
 test "losing the favorite costs two stars, Try again keeps it, and the same button takes it off" {
   tab = open_room(:monday, 1)
-  toggle(tab, "Cozy")
+  tab.visit("/?evening=monday&room=1&favorite=cozy")
   rewind(tab, "Cozy", count: 2)
   expect result_of(tab) == "1 of 3 stars. Mended, at a price. You lost the cozy."
   expect tab.texts(css("#unmade")) == ["To make again: the cozy."]
@@ -48,9 +49,10 @@ test "losing the favorite costs two stars, Try again keeps it, and the same butt
   expect refusal(tab) == too_late and result_of(tab).starts_with("1 of 3 stars.")
 
   tab.click("Try again")
-  expect hearts(tab).has("the cozy")
+  expect hearts(tab).has("the cozy") and tab.address().ends_with("&favorite=cozy")
   toggle(tab, "Cozy")
   expect hearts(tab) == mondays_hearts and tab.attribute("Favorite", "aria-pressed") == "false"
+  expect tab.address() == "/?evening=monday&room=1"
   rewind(tab, "Cozy", count: 2)
   expect result_of(tab).starts_with("2 of 3 stars.")
 }
@@ -121,7 +123,7 @@ test "the favorite is fixed from the first press until Restart, and New room dro
   toggle(tab, "Frog")
   expect hearts(tab).has("the frog") and not hearts(tab).has("the boots")
   tab.click("New room")
-  expect not hearts(tab).has("the frog")
+  expect not hearts(tab).has("the frog") and not tab.address().contains("favorite")
 }
 
 test "Space on the button casts as it does anywhere, and a press that undoes nothing fixes the favorite" {
@@ -175,4 +177,36 @@ test "a thread to the favorite's heart turns gold" {
   gold = tab.count(css(".thread.golden"))
   toggle(tab, "Spellbook")
   expect tab.count(css(".thread.golden")) == gold + 1
+}
+
+test "the address gives a friend the same favorite and par, and it can be taken off there" {
+  tab = open_room(:dusk, 249)
+  toggle(tab, "Spellbook")
+  friend = open_tab(tab.address(), browser: "phone")
+  expect hearts(friend) == hearts(tab) and friend.is_visible("0 rewinds, par 4")
+  toggle(friend, "Spellbook")
+  expect not hearts(friend).has("the spellbook") and friend.is_visible("0 rewinds, par 3")
+}
+
+test "an address with a favorite that can't be had opens the room with none" {
+  (room, name) = each(
+    ("monday&room=1", "teapot"),
+    ("monday&room=1", "owl"),
+    ("monday&room=1", "dragon"),
+    ("monday&room=1", ""),
+    ("dawn&room=1", "candle"),
+    ("dusk&room=101", "frog"),
+  )
+  tab = open_tab("/?evening={room}&favorite={name}")
+  expect tab.address() == "/?evening={room}"
+  expect hearts(tab) == hearts(open_tab("/?evening={room}"))
+  if room.starts_with("monday") { expect hearts(tab) == mondays_hearts }
+}
+
+test "choosing another evening drops the favorite, and choosing the same one doesn't" {
+  tab = open_tab("/?evening=monday&room=1&favorite=cozy")
+  tab.click(css("#evening-monday"))
+  expect hearts(tab).has("the cozy")
+  tab.click(css("#evening-friday"))
+  expect not hearts(tab).has("the cozy") and not tab.address().contains("favorite")
 }

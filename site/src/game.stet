@@ -23,7 +23,7 @@ pub var chosen = opening_choice()
 
 // The chosen room, with no favorite.
 var dealt = dealer.deal(@chosen.evening, @chosen.number)
-pub var current = new_round(@dealt)
+pub var current = new_round(opening_room())
 pub var is_reading_help = false
 var grips: List<Grip> = []
 var rounds_begun = 1
@@ -41,6 +41,12 @@ pub live last_rewind = forecast.last_rewind(@room.start, @rewound)
 fn opening_choice() -> Choice {
   usual = any_room(@earned.first_unmended())
   Choice.read(router.query("evening") else "", router.query("room") else "", usual)
+}
+
+// A favorite that can't be had is left out.
+fn opening_room() -> Room {
+  thing = Thing.from_name(router.query("favorite") else "") else return @dealt
+  favorite.favor(@dealt, thing) catch _ { @dealt }
 }
 
 fn any_room(evening: Evening) -> Choice {
@@ -79,9 +85,14 @@ task show_room_and_button {
 }
 
 task show_room_in_address {
-  restart on @chosen
+  restart on @chosen, @room.favorite
 
-  router.replace("?evening={@chosen.evening.name}&room={@chosen.number}")
+  (evening, number) = (@chosen.evening.name, @chosen.number)
+  if @room.favorite is some(thing) {
+    router.replace("?evening={evening}&room={number}&favorite={thing.name}")
+  } else {
+    router.replace("?evening={evening}&room={number}")
+  }
 }
 
 pub fn press(grip: Grip) {

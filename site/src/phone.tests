@@ -186,6 +186,7 @@ test "on the smallest phone, a favorite is chosen by touch, and the room is won 
     tab.tap(role(:tab, label))
     tab.tap("Favorite")
     expect not tab.overflows_horizontally(css("html"))
+    expect 0.0 <= tab.bounding_box("Favorite").y < 568.0
   }
 
   expect hearts(tab) == ["the teapot", "the cozy", "your letter", "the bloom", "the crown"]

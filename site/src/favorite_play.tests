@@ -210,3 +210,19 @@ test "choosing another evening drops the favorite, and choosing the same one doe
   tab.click(css("#evening-friday"))
   expect not hearts(tab).has("the cozy") and not tab.address().contains("favorite")
 }
+
+test "unmaking more of a favorite that's lost isn't called losing nothing precious" {
+  tab = open_room(:tuesday, 34)
+  toggle(tab, "Owl")
+  tab.click(role(:tab, "Moonflower"))
+  tab.hover(css(".histories li:last-child .entry"))
+  expect tab.texts(css(".caption p"))[1].ends_with("losing nothing precious.")
+
+  while tab.count(css("#treasures del")) == 0 { rewind(tab, "Owl") }
+  tab.click(role(:tab, "Owl"))
+  expect forecast_for(tab, "Hatched, kept warm in the cozy's stripes")
+    == "1 rewind would undo 1 event, mending nothing and losing nothing else precious."
+  rewind(tab, "Owl")
+  expect tab.texts(css(".caption p"))[1]
+    == "That undid 1 event, mending nothing and losing nothing else precious."
+}

@@ -81,9 +81,10 @@ pub fn between(earlier: Timeline, later: Timeline, rewinds: Int) -> Outcome {
 }
 
 // Such as "3 events, mending 2 accidents and losing nothing precious".
-pub fn Outcome.summary(self) -> Text {
+pub fn Outcome.summary(self, is_favorite_lost: Bool = false) -> Text {
   mended = if @accidents == 0 { "nothing" } else { @accidents.with_noun("accident", "accidents") }
-  no_heart = if @is_housework_undone { "nothing else precious" } else { "nothing precious" }
+  has_cost_already = @is_housework_undone or is_favorite_lost
+  no_heart = if has_cost_already { "nothing else precious" } else { "nothing precious" }
   lost = if @treasures.is_empty() { no_heart } else { words.listed(@treasures) }
   "{@undone.size.with_noun("event", "events")}, mending {mended} and losing {lost}"
 }

@@ -11,7 +11,7 @@ pub view Caption() {
       <Forecast id={id}/>
     } else if game.last_rewind is some(last) {
       <Heading id={last.undone[0]}/>
-      <p class.costly={not last.treasures.is_empty()}>"That undid {last.summary()}."</p>
+      <p class.costly={not last.treasures.is_empty()}>"That undid {last.summary(is_favorite_lost: game.is_favorite_lost)}."</p>
     } else {
       <p class="heading">"The wizard's teapot is in pieces, and he's due home."</p>
       <p>"Hold as the wand passes a thing to rewind it. Point at a bead to see what would go."</p>
@@ -33,8 +33,9 @@ view Forecast(id: Int) {
   if @outcome.rewinds == 0 {
     <p>"This has been undone, so it never happened."</p>
   } else {
+    summary = @outcome.summary(is_favorite_lost: game.is_favorite_lost)
     <p class.costly={not @outcome.treasures.is_empty()}>
-      "{@outcome.rewinds.with_noun("rewind", "rewinds")} would undo {@outcome.summary()}."
+      "{@outcome.rewinds.with_noun("rewind", "rewinds")} would undo {summary}."
     </p>
   }
 }

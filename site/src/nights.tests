@@ -1,8 +1,10 @@
-// Checks the nights' rooms against the rules in README.md, by trying every way to play them. It
-// shares no code with the spell, the solver or flaws.stet. A set of events is a bit for each id.
+// Checks the nights' rooms, and any room's favorites, against the rules in README.md, by trying
+// every way to play them. It shares no code with the spell, the solver or flaws.stet. A set of
+// events is a bit for each id.
 import ./dealer
 import ./evenings { Evening }
 import ./events { Event }
+import ./favorite { Refusal }
 import ./lure
 import ./things { Thing }
 
@@ -119,10 +121,14 @@ fn totals_after_lures(past: [Event]) -> List<Int?> {
 fn broken_rule(night: Evening, number: Int) -> Text? {
   room = dealer.deal(night, number)
   past = room.start.events
-  (things, par, staying) = if night == :dusk { (6, 3, 0) } else { (7, 4, 1) }
+  (things, par) = if night == :dusk { (6, 3) } else { (7, 4) }
   if room.things.size != things { return "the number of things" }
   if room.plan.size != par or clean_endings(past, 0).first()?.1 != par { return "par" }
+  broken_flaw_rule(night, past, par)
+}
 
+fn broken_flaw_rule(night: Evening, past: [Event], par: Int) -> Text? {
+  staying = if night == :dusk { 0 } else { 1 }
   flaws = flaws_of(past)
   if flaws.size != 1 + staying { return "the number of flaws" }
   if flaws.count(id => is_shared(past, id)) != staying { return "a flaw must stay" }
@@ -179,4 +185,67 @@ test "the dealer sees a lure in just the rooms where the model does" {
 
 test "the week has no flaws" {
   expect flaws_of(dealer.deal(each(Evening.all[..7]), each(1, 9999)).start.events) == []
+}
+
+// The past with a heart on the last step of the thing's making.
+fn with_heart(take past: List<Event>, thing: Thing) -> List<Event> {
+  for id in reverse 0..past.size {
+    if past[id].thing == thing and past[id].kind == :making {
+      past[id].treasure = "the {thing.name}"
+      break
+    }
+  }
+
+  past
+}
+
+fn expected_refusal(past: [Event], thing: Thing) -> Refusal? {
+  own = set_of(past, event => event.thing == thing)
+  if own == 0 { return :absent }
+  if (own & hearts(past)) != 0 { return :has_heart }
+  if (own & set_of(past, event => event.is_flaw)) != 0 { return :has_flaw }
+  if clean_endings(with_heart(past, thing), 0).is_empty() { return :has_to_go }
+  none
+}
+
+// Tries each of the twelve things as the favorite. slow/every_favorite.sh calls this too.
+fn broken_favorite_rule(evening: Evening, number: Int) -> Text? {
+  dealt = dealer.deal(evening, number)
+  for thing in Thing.all {
+    expected = expected_refusal(dealt.start.events, thing)
+    room = favorite.favor(dealt, thing) catch refusal {
+      if expected != refusal { return "{thing.name}: refused wrongly" }
+      continue
+    }
+
+    if expected is not none { return "{thing.name}: not refused" }
+    past = with_heart(dealt.start.events, thing)
+    if room.start.events != past { return "{thing.name}: the heart" }
+    par = room.plan.size
+    if clean_endings(past, 0).first()?.1 != par { return "{thing.name}: par" }
+    if par > dealt.plan.size + 1 { return "{thing.name}: par goes up by one at most" }
+    if evening.is_night() and broken_flaw_rule(evening, past, par) is some(rule) {
+      return "{thing.name}: {rule}"
+    }
+  }
+
+  none
+}
+
+test "each favorite is refused or given its par as the model says, and the nights keep their rules" {
+  expect broken_favorite_rule(each(Evening.all), each(1..=10)) is none
+}
+
+test "that holds in the rare rooms where a favorite raises par, or has to be unmade" {
+  (evening, number) = each(
+    (Evening.wednesday, 867),
+    (Evening.saturday, 1445),
+    (Evening.sunday, 3638),
+    (Evening.dusk, 101),
+    (Evening.dusk, 249),
+    (Evening.midnight, 91),
+    (Evening.midnight, 157),
+    (Evening.dawn, 162),
+  )
+  expect broken_favorite_rule(evening, number) is none
 }

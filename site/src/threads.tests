@@ -1,5 +1,6 @@
 import ./dealer
 import ./evenings { Evening }
+import ./favorite
 import ./things { Thing }
 import ./views/beads { Sort, sort_of }
 
@@ -120,11 +121,16 @@ fn fault_in(room: Room, thread: Thread) -> Text? {
   none
 }
 
+// A heart is bigger than the bead that it replaces, so each favorite moves the threads.
 fn faults_in(evening: Evening, number: Int) -> List<Text> {
-  room = dealer.deal(evening, number)
-  threads_of(room).filter_map(
-    thread => fault_in(room, thread)
-      .map(fault => "room {number}'s thread {thread.cause}-{thread.effect} {fault}")
+  dealt = dealer.deal(evening, number)
+  favored = dealt.things.filter_map(thing => some(favorite.favor(dealt, thing)) catch _ { none })
+  ([dealt] + favored).flat_map(
+    room => threads_of(room).filter_map(
+      thread => fault_in(room, thread).map(
+        fault => "room {number}'s thread {thread.cause}-{thread.effect} {fault}, for {room.favorite?.name else "no favorite"}"
+      )
+    )
   )
 }
 

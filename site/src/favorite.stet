@@ -62,10 +62,20 @@ pub fn favor(dealt: Room, thing: Thing) -> Room {
     }
   }
 
-  // Nothing gets a second heart, or a heart beside a flaw.
-  claim if succeeds {
-    every event in past {
-      if event.thing == thing { event.treasure is none and not event.is_flaw }
+  // A thing with a heart or a flaw is refused. Any other that was made here is refused only if no
+  // round could spare its heart.
+  spec is_plain = every event in past {
+    if event.thing == thing { event.treasure is none and not event.is_flaw }
+  }
+
+  claim if not is_plain { fails }
+  claim if is_plain and fails {
+    every hearted: Timeline {
+      if hearted.undone.is_empty() and gains_heart(past, thing, hearted.events) {
+        every plan: List<Thing> {
+          if solver.solves(hearted, dealt.things, plan) { plan.size > past.size }
+        }
+      }
     }
   }
 
@@ -86,7 +96,9 @@ pub fn favor(dealt: Room, thing: Thing) -> Room {
 
 // Whether there's a favorite, and any step in its making has been undone.
 pub fn is_lost(thing: Thing?, timeline: Timeline) -> Bool {
-  timeline.undone.any(id => timeline.events[id].thing == thing and timeline.events[id].kind == :making)
+  timeline.undone.any(
+    id => timeline.events[id].thing == thing and timeline.events[id].kind == :making
+  )
 }
 
 // The last step in the thing's making gets a heart that's named for it, and nothing else changes.

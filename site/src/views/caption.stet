@@ -11,7 +11,9 @@ pub view Caption() {
       <Forecast id={id}/>
     } else if game.last_rewind is some(last) {
       <Heading id={last.undone[0]}/>
-      <p class.costly={not last.treasures.is_empty()}>"That undid {last.summary(is_favorite_lost: game.is_favorite_lost)}."</p>
+      <p class.costly={not last.treasures.is_empty()}>
+        "That undid {last.summary(is_favorite_lost: game.is_favorite_lost)}."
+      </p>
     } else {
       <p class="heading">"The wizard's teapot is in pieces, and he's due home."</p>
       <p>"Hold as the wand passes a thing to rewind it. Point at a bead to see what would go."</p>

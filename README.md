@@ -94,8 +94,8 @@ These are proved, for any history and any rewinds. The claims rest on undoing.st
   rewind strikes is the newest of that thing's that still stands, and a list of rewinds does just what
   each does in turn (timeline.stet).
 - **No event is undone twice** (timeline.stet). Restarting a room begins a fresh timeline.
-- **Par is the fewest rewinds** that mend the room and lose nothing precious (solver.stet and
-  dealer.stet).
+- **Par is the fewest rewinds** that mend the room and lose nothing precious, with or without a
+  favorite (solver.stet, dealer.stet and favorite.stet).
 - A round's timeline is just what its counted rewinds make of its room, and each of those undid
   something (round.stet).
 - Nothing is rewound unless the button is held, and then only the wand's target, by one event at a
@@ -110,6 +110,13 @@ These are proved, for any history and any rewinds. The claims rest on undoing.st
   verdict.stet).
 - Nobody who has undone any step in the making of the knitting or the supper gets more than one star
   (round.stet).
+- **Nobody who has undone any step in the making of their favorite gets more than one star**
+  (round.stet).
+- Choosing a favorite puts a heart with its name on the last step in its making, and changes no other
+  event of the room as it was dealt. Taking it off gives back that very room, with its par and answer.
+  Neither is allowed once the round has had its first press (favorite.stet).
+- A room refuses a favorite that has a heart or a flaw. It only refuses another of its things if no
+  round could mend it and spare every heart (favorite.stet).
 - **Nobody earns two stars without undoing the flaw that must go,** or after undoing one that must
   stay (round.stet and flaws.stet).
 - Recording a round never lowers a best score, or changes another evening's. A saved score that no
@@ -120,17 +127,19 @@ These are proved, for any history and any rewinds. The claims rest on undoing.st
   that it undid. Both count the accidents and name the treasures among them (forecast.stet).
 
 These are checked whenever a room is made, and the proof says that no room exists without passing
-(room.stet and dealer.stet). The dealer throws away a story that fails, and writes another.
+(room.stet and dealer.stet). The dealer throws away a story that fails, and writes another. A room
+is checked again when it's given a favorite, whose heart counts like any other.
 
 - **Every room can be mended without touching the events marked as precious.** Each room carries a
   list of rewinds that does so, and that doesn't unmake the teapot, the knitting or the supper.
-- Each step in the making of the knitting or the supper has that thing's heart, or leads to it.
+- Each step in the making of the knitting, the supper or the favorite has that thing's heart, or
+  leads to it.
 - It has a smashed teapot and something precious. Its shelves hold each thing that has a history,
   once, and nothing else.
 - Each flaw is a step in the making of a thing that has no heart and no other flaw. Either it's
   shared, or it must go and the step just before it is shared.
-- Each night has one flaw that must go, and Midnight and Dawn have one that must stay. The week has
-  none.
+- As it's dealt, each night has one flaw that must go, and Midnight and Dawn have one that must stay.
+  The week has none.
 
 The proofs are about calls that return, and they stop where the page begins. These are only tested:
 
@@ -141,22 +150,28 @@ The proofs are about calls that return, and they stop where the page begins. The
   of things. A plain model checks those, par and the flaws by trying every way to play. The tests give
   it 50 rooms of each night, and `slow/every_night.sh` gives it them all. They also find that, on each
   night, the flaw that must go can belong to any of nine things.
+- That a favorite never fails a room's checks, is refused for the right reason, raises par by one at
+  most, and leaves a night its flaws and Dawn its lure. The same model tries every thing in 108 rooms,
+  and `slow/every_favorite.sh` in them all.
 - That a story's causes and hearts are the ones that its words tell of. To the proofs, an event
   depends on whatever is listed as its causes, and is precious if it's marked. Each piece of mischief
   is tried as the cause of more mischief, an accident and a lucky keepsake, for every thing, and each
   flaw as the cause of mischief and an accident.
 - What there is to make again, and what the wizard says of it.
-- That once the knitting or the supper has been unmade at all, no forecast or report says "losing
-  nothing precious". If no further heart goes, it says "nothing else precious".
+- That once the knitting, the supper or the favorite has been unmade at all, no forecast or report
+  says "losing nothing precious". If no further heart goes, it says "nothing else precious".
 - That a thread and its arrowhead touch only the thread's own two beads, and that both of its ends
   show. Where no bow gets round, it breaks off on either side of a bead, or passes behind the
-  apprentice. The tests try 20 rooms of each evening, and `slow/every_thread.sh` tries them all.
+  apprentice. The tests try 20 rooms of each evening, with each favorite and with none, and
+  `slow/every_thread.sh` tries them all.
 - How the wand swings, and so which thing it points at.
 - That a player who's a fifth of a second slow can follow a room's answer before the wizard is home.
   That's tried on eight rooms of each evening, and a single step is tried from all along the swing.
 - That the page hands the rules the right presses, time, pace and evening. That covers the keys, mouse
   and touch, the pause for the help or a hidden tab, and saving, from two tabs at once too. If two
   keys or fingers hold the button, the spell lasts until both let go.
+- That the page keeps or drops the favorite as rooms begin, has it in the address, and says why one
+  is refused.
 - What the page shows: the beads, threads, counts and endings, and a forecast's wording. The room and
   the button fit together on screens from 320 by 568 up, either way round. As the page opens and as
   each round begins, it scrolls just far enough to show them both. On a sideways phone, the seconds
@@ -166,11 +181,11 @@ The proofs are about calls that return, and they stop where the page begins. The
   to a fake speaker, and none can observe what the browser's own does (speaker.stet).
 - That a held Enter doesn't dismiss the verdict. Stet sees to that itself, so there's no code for it.
 
-The drawings and the wording of the stories were checked by eye, and so was the dark edge that shows
-which red or gold thread passes over which. Opening was timed by hand: the night rooms that take the
-most drafts to deal were drawn within 0.4 s, in Chromium on a desktop machine. The chimes play without
-error in a test, but nobody has listened to them. Timing the wand takes sight, so the game can't be
-played with a screen reader alone.
+The drawings and the wording of the stories were checked by eye, and so were the threads' boldness
+and the dark edge that shows which red or gold thread passes over which. Opening was timed by hand:
+the night rooms that take the most drafts to deal were drawn within 0.4 s, in Chromium on a desktop
+machine. The chimes play without error in a test, but nobody has listened to them. Timing the wand
+takes sight, so the game can't be played with a screen reader alone.
 
 ## Where things are
 
@@ -178,7 +193,7 @@ All of the code is in site/src.
 
 | Files | What they hold |
 |-|-|
-| events, timeline, flaws, room, wand, round, verdict, progress | The rules, with no vars or views |
+| events, timeline, flaws, room, favorite, wand, round, verdict, progress | The rules, with no vars or views |
 | undoing, distance | Definitions and lemmas for the proofs, which never run |
 | things, lore, mischief, story, evenings, solver, lure, dealer | How rooms are invented |
 | choice, condition, forecast, layout, threads, remarks, words | Plain functions that work out what to show |
@@ -190,5 +205,6 @@ It uses Stet's look, icons, dialog and tabs, and leaves out these parts that mig
 - **shortcuts** hears a key being pressed, and the one key here has to be held and let go.
 - **toasts** and **tooltips** appear in a corner or over the neighboring beads. News belongs on the
   thing that it's about, and a forecast mustn't hide the threads, so it goes under the picture.
+  The reason why a thing can't be the favorite goes under its button.
 - **extra/undo** steps through versions of a whole document, and the spell picks out single events.
 - **extra/zoomable** would hide part of the wand's swing, which has to stay in view.

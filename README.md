@@ -93,13 +93,12 @@ These are proved, for any history and any rewinds. The claims rest on undoing.st
 - **Undoing an event also undoes everything that depended on it, and nothing else.** The event that a
   rewind strikes is the newest of that thing's that still stands, and a list of rewinds does just what
   each does in turn (timeline.stet).
-- **No event is undone twice** (timeline.stet). Restarting a room begins a fresh timeline.
+- **No event is undone twice** (timeline.stet). Restarting a room brings every event back.
 - **Par is the fewest rewinds** that mend the room and lose nothing precious, with or without a
   favorite (solver.stet, dealer.stet and favorite.stet).
-- A round's timeline is just what its counted rewinds make of its room, and each of those undid
-  something (round.stet).
+- Every rewind is counted, and nobody is charged for one that undid nothing (round.stet).
 - Nothing is rewound unless the button is held, and then only the wand's target, by one event at a
-  time. A hold does rewind once it has been on an event for 520 ms, and then 80 ms sooner each time,
+  time. A hold's first rewind comes after 520 ms on one thing, and each later one takes 80 ms less,
   down to 240 (round.stet).
 - The wizard waits for the first press, and only time brings him nearer. The seconds left are right,
   rounded up. A round ends just when time is up, or when the button is let go with the room mended or
@@ -112,19 +111,20 @@ These are proved, for any history and any rewinds. The claims rest on undoing.st
   (round.stet).
 - **Nobody who has undone any step in the making of their favorite gets more than one star**
   (round.stet).
-- Choosing a favorite puts a heart with its name on the last step in its making, and changes no other
-  event of the room as it was dealt. Taking it off gives back that very room, with its par and answer.
-  Neither is allowed once the round has had its first press (favorite.stet).
-- A room refuses a favorite that has a heart or a flaw. It only refuses another of its things if no
-  round could mend it and spare every heart (favorite.stet).
-- **Nobody earns two stars without undoing the flaw that must go,** or after undoing one that must
+- A favorite gets a heart with its name on the last step in its making, and no other event changes.
+  Taking the heart off gives back the room as it was dealt, with its par and answer. After the first
+  press, the favorite can't be changed (favorite.stet).
+- A thing with a heart or a flaw can't be the favorite. Any other thing in the room can, unless
+  there'd then be no way to mend the room and spare every heart (favorite.stet). That the Favorite
+  button accepts and refuses by this rule is only tested.
+- **Nobody earns a second star without undoing the flaw that must go,** or after undoing one that must
   stay (round.stet and flaws.stet).
-- Recording a round never lowers a best score, or changes another evening's. A saved score that no
-  round could earn counts as none (progress.stet).
+- Recording a round never lowers a best score, or changes another evening's. A saved score below 0
+  or above 3 counts as none (progress.stet). If the save can't be read at all, every score is lost.
 - The evening that's picked for a bare address is the first of the ten with no star, or else Dawn
   (progress.stet).
-- A forecast lists just the events that its rewinds would undo, and the report of a rewind just those
-  that it undid. Both count the accidents and name the treasures among them (forecast.stet).
+- A forecast is right about what would be undone, and the report after a rewind about what was: which
+  events, how many of them are accidents, and which hearts (forecast.stet).
 
 These are checked whenever a room is made, and the proof says that no room exists without passing
 (room.stet and dealer.stet). The dealer throws away a story that fails, and writes another. A room
@@ -132,16 +132,16 @@ is checked again when it's given a favorite, whose heart counts like any other.
 
 - **Every room can be mended without touching the events marked as precious.** Each room carries a
   list of rewinds that does so, and that doesn't unmake the teapot, the knitting or the supper.
-- Each step in the making of the knitting, the supper or the favorite has that thing's heart, or
-  leads to it.
-- It has a smashed teapot and something precious. Its shelves hold each thing that has a history,
-  once, and nothing else.
+- Undoing any step in the making of the knitting, the supper or the favorite loses that thing's heart.
+- Every room has a smashed teapot and something precious. Its shelves hold each thing that has a
+  history, once, and nothing else.
 - Each flaw is a step in the making of a thing that has no heart and no other flaw. Either it's
   shared, or it must go and the step just before it is shared.
 - As it's dealt, each night has one flaw that must go, and Midnight and Dawn have one that must stay.
   The week has none.
 
-The proofs are about calls that return, and they stop where the page begins. These are only tested:
+The proofs don't say that the code never hangs or crashes, and they cover the rules but not the page
+that uses them. These are only tested:
 
 - That dealing always ends, and that an address opens the room that it always has, apart from its
   wording. The tests have fingerprints of 40 rooms of each evening and night, and open one of each on

@@ -1,7 +1,7 @@
-import test_tabs { BrowserTab, css, open_blank_tab, role, wait }
+import test_tabs { BrowserTab, css, role, wait }
 
 import ./evenings { Evening }
-import ./player { hearts, open_room, result_of, rewind, undone_count }
+import ./player { hearts, open_on_screen, open_room, result_of, rewind, undone_count }
 
 with test_tabs
 
@@ -68,16 +68,6 @@ test "upright or on its side, a screen shows the room with the button, and then 
       }
     }
   }
-}
-
-// The screen has its size before the page loads.
-fn open_on_screen(address: Str, width: Int, height: Int) -> BrowserTab {
-  tab = open_blank_tab()
-  tab.resize(width, height)
-  tab.set_frame_rate(20)
-  tab.store(:local, "is_muted", "true")
-  tab.visit(address)
-  tab
 }
 
 // The parts of the game that aren't wholly on the screen, as it's scrolled now.

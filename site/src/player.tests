@@ -1,5 +1,5 @@
 // Steps that the page tests share.
-import test_tabs { BrowserTab, css, open_tab, wait }
+import test_tabs { BrowserTab, css, open_blank_tab, open_tab, wait }
 
 import ./evenings { Evening }
 import ./things { Thing }
@@ -9,6 +9,17 @@ pub fn open_room(evening: Evening, number: Int) -> BrowserTab {
   tab = open_tab("/?evening={evening.name}&room={number}")
   tab.set_frame_rate(20)
   tab.store(:local, "is_muted", "true")
+  tab
+}
+
+// The screen has its size before the page loads.
+pub fn open_on_screen(address: Str, width: Int, height: Int, has_touch: Bool = false) -> BrowserTab {
+  tab = open_blank_tab()
+  if has_touch { tab.add_touch_screen() }
+  tab.resize(width, height)
+  tab.set_frame_rate(20)
+  tab.store(:local, "is_muted", "true")
+  tab.visit(address)
   tab
 }
 

@@ -78,8 +78,11 @@ view Dyed(thread: Thread, children: view(), ...g) {
 view Bead(id: Int) {
   live told = game.room.start.events[id]
 
+  // A finger is wider than a bead, and the browser gives its tap to the nearest thing that listens
+  // for clicks. The keyboard has the bead's line in the history.
   <g
     class="bead"
+    role="presentation"
     id="bead-{id}"
     class.undone={not game.timeline.stands(id)}
     class.doomed={@doomed.has(id)}
@@ -87,6 +90,7 @@ view Bead(id: Int) {
     transform="translate({@points[id].text()})"
     on.pointerenter={inspection.look_at_event(@told.thing, id)}
     on.pointerleave={inspection.pointer_left(event)}
+    on.click={inspection.look_at_event(@told.thing, id)}
   >
     <circle class="reach" r="21"/>
     <circle class="ghost" r="6"/>

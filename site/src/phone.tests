@@ -1,7 +1,7 @@
 import test_tabs { BrowserTab, css, role, wait }
 
 import ./evenings { Evening }
-import ./player { hearts, open_on_screen, open_room, result_of, rewind, undone_count }
+import ./player { hearts, off_screen, open_on_screen, open_room, result_of, rewind, undone_count }
 
 with test_tabs
 
@@ -74,10 +74,7 @@ test "upright or on its side, a screen shows the room with the button, and then 
 fn out_of_sight(tab: BrowserTab, width: Int, height: Int) -> List<Text> {
   var parts: List<Text> = [".stage", "#hold"]
   if height < width and height <= 512 { parts += [".clock [role=timer]", ".clock .rewinds"] }
-  parts.filter(part => {
-    box = tab.bounding_box(css(part))
-    box.x < 0.0 or box.y < 0.0 or box.x + box.width > F64(width) or box.y + box.height > F64(height)
-  })
+  off_screen(tab, parts, width, height)
 }
 
 test "a phone on its side opens with the room and the button in sight, and so does each new round" {

@@ -23,6 +23,14 @@ pub fn open_on_screen(address: Str, width: Int, height: Int, has_touch: Bool = f
   tab
 }
 
+// The parts that aren't wholly on the screen, as it's scrolled now.
+pub fn off_screen(tab: BrowserTab, parts: [Text], width: Int, height: Int) -> List<Text> {
+  parts.filter(part => {
+    box = tab.bounding_box(css(part))
+    box.x < 0.0 or box.y < 0.0 or box.x + box.width > F64(width) or box.y + box.height > F64(height)
+  })
+}
+
 // Waits for the wand to reach the near edge of a thing.
 pub fn await_wand(tab: BrowserTab, label: Str) {
   while tab.texts(css(".targeted")) == [label] { wait(150ms) }

@@ -1,7 +1,7 @@
 import test_tabs { BrowserTab, css, role, wait }
 
 import ./evenings { Evening }
-import ./player { hearts, off_screen, open_on_screen, open_room, result_of, rewind, undone_count }
+import ./player { hearts, long_sides, off_screen, open_on_screen, open_room, result_of, rewind, short_sides, undone_count }
 
 with test_tabs
 
@@ -48,10 +48,6 @@ test "a phone on its side shows the whole room and the button at once" {
   tab.resize(844, 340)
   expect fit_together(tab, css(".stage"), "Hold to rewind", 340)
 }
-
-// These lie on both sides of each size at which the styles change, from the smallest phone up.
-const short_sides = [320, 390, 512, 513, 544, 545, 800]
-const long_sides = [568, 667, 896, 897, 1280]
 
 test "upright or on its side, a screen shows the room with the button, and then with the verdict" {
   set_time_limit(180s)

@@ -12,6 +12,10 @@ pub fn open_room(evening: Evening, number: Int) -> BrowserTab {
   tab
 }
 
+// These lie on both sides of each size at which the styles change, from the smallest phone up.
+pub const short_sides = [320, 390, 512, 513, 544, 545, 800]
+pub const long_sides = [568, 667, 896, 897, 1280]
+
 // The screen has its size before the page loads.
 pub fn open_on_screen(address: Str, width: Int, height: Int, has_touch: Bool = false) -> BrowserTab {
   tab = open_blank_tab()

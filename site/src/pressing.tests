@@ -1,7 +1,9 @@
 // What's in sight while the wizard walks.
 import test_tabs { BrowserTab, css, role, wait }
 
-import ./player { await_wand, off_screen, open_on_screen, result_of, rewind, undone_count }
+import ./player {
+  await_wand, long_sides, off_screen, open_on_screen, result_of, rewind, short_sides, undone_count,
+}
 
 with test_tabs
 
@@ -70,4 +72,58 @@ test "in a short window, Space brings the room back from the histories" {
   expect tab.is_focused(css(".entry", text: "Thrown on the wheel"))
   tab.press("space")
   expect out_of_sight(tab, width, height) == []
+}
+
+test "on any screen, however it's scrolled, a press or a turn shows all that's needed to play" {
+  set_time_limit(180s)
+  short = each(short_sides)
+  tab = open_on_screen("/?evening=sunday&room=1", 1280, 800)
+  for long in long_sides.filter(long => long > short) {
+    tab.resize(short, long)
+    for (width, height) in [(long, short), (short, long)] {
+      scroll_until(tab, ".histories h3", 0.0)
+      tab.resize(width, height)
+      expect out_of_sight(tab, width, height) == []
+
+      for far_end in ["h1", ".histories h3"] {
+        scroll_until(tab, far_end, 0.0)
+        tab.press("space")
+        expect out_of_sight(tab, width, height) == []
+      }
+    }
+  }
+}
+
+test "the button stays put all through a hold, whatever the caption reports, and holds through a turn" {
+  set_time_limit(180s)
+  (width, height) = each((320, 568), (568, 320), (568, 545), (897, 513))
+  tab = open_on_screen("/?evening=monday&room=1", width, height, has_touch: true)
+  await_wand(tab, "Cozy")
+  tab.finger_down(button, 100, 20)
+  wait(200ms)
+  pressed = tab.bounding_box(button)
+  wait(1540ms)
+  expect undone_count(tab) == 13
+  expect (tab.bounding_box(button).y - pressed.y).abs() < 1.0
+  expect out_of_sight(tab, width, height) == []
+
+  tab.resize(height, width)
+  expect is_casting(tab) and out_of_sight(tab, height, width) == []
+}
+
+// A phone's address bar changes the window's height as the page is scrolled.
+test "between presses, and once the round is over, the page stays where it's scrolled" {
+  set_time_limit(120s)
+  tab = open_on_screen("/?evening=monday&room=1", 320, 620)
+  tab.press("space")
+  scroll_until(tab, "#hold", 10.0)
+  scrolled = tab.bounding_box(css(".stage")).y
+  wait(1s)
+  tab.resize(320, 568)
+  expect scrolled < 0.0 and tab.bounding_box(css(".stage")).y == scrolled
+
+  rewind(tab, "Cozy")
+  scroll_until(tab, ".histories h3", 0.0)
+  tab.press("space")
+  expect tab.bounding_box(css(".stage")).y < 0.0
 }

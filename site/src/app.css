@@ -47,7 +47,16 @@ main {
   min-height: 6rem;
 }
 
-.clock { display: none; }
+/* These stay where they are, however long the caption beside them grows. */
+#controls {
+  display: grid;
+  align-self: start;
+  align-content: center;
+  gap: 0.25rem;
+  min-height: 6rem;
+}
+
+.clock { display: none; font-size: 0.82rem; }
 
 aside {
   display: grid;
@@ -82,6 +91,10 @@ aside {
 
   aside { display: contents; }
   aside :global(.briefing) { order: -1; }
+
+  /* The ledger may be below the screen, so during play its figures are above the button instead. */
+  .clock { display: block; }
+  .play:has(.clock) + aside :global(.figures) { display: none; }
 }
 
 @media (max-width: 34rem) {
@@ -91,8 +104,10 @@ aside {
     flex-direction: column;
     align-items: stretch;
     min-height: 10rem;
-    padding-top: 0.6rem;
+    padding-top: 0.3rem;
   }
+
+  #controls { align-self: stretch; min-height: 0; }
 }
 
 /* A phone on its side has no room under the picture, so the button goes beside it. */
@@ -112,7 +127,5 @@ aside {
     gap: 0.5rem;
   }
 
-  /* The ledger is below the screen, so during play its figures are above the button instead. */
-  .clock { display: block; font-size: 0.82rem; }
-  .play:has(.clock) + aside :global(.figures) { display: none; }
+  #controls { align-self: stretch; min-height: 0; }
 }

@@ -51,8 +51,10 @@ view Page() {
           if game.phase == :over {
             <ending.Result/>
           } else {
-            <div class="clock"><Figures/></div>
-            <HoldButton/>
+            <div id="controls">
+              <div class="clock"><Figures/></div>
+              <HoldButton/>
+            </div>
             <Caption/>
           }
         </div>

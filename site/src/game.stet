@@ -76,14 +76,30 @@ fn begin(take fresh: Round) {
   @rounds_begun += 1
 }
 
-// The first press starts the clock, so on a short screen the wand has to be brought into sight.
-task show_room_and_button {
+// Scrolls just far enough to show the room, the button and the seconds left.
+fn show_play() {
+  if @phase == :over { return }
+  Window.scroll_into_view("controls")
+  Window.scroll_into_view("stage")
+}
+
+task show_play_at_start {
   restart on @rounds_begun
 
   await next_draw()
-  Window.scroll_into_view("hold")
-  Window.scroll_into_view("stage")
+  show_play()
 }
+
+// A phone's window is also resized as its address bar comes and goes, which mustn't undo a scroll.
+task show_play_on_turning {
+  loop {
+    was_sideways = is_sideways()
+    while is_sideways() == was_sideways { await Window.wait_for(["resize"]) }
+    show_play()
+  }
+}
+
+fn is_sideways() -> Bool { Window.matches_media("(orientation: landscape)") }
 
 task show_room_in_address {
   restart on @chosen, @room.favorite
@@ -100,6 +116,7 @@ pub fn press(grip: Grip) {
   @grips.push(grip)
   @current.press()
   inspection.look_away()
+  show_play()
 }
 
 // The spell lasts until the last grip is let go.

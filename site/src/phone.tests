@@ -100,10 +100,10 @@ test "a phone on its side shows the seconds left, the rewinds and par all throug
   expect tab.texts(css(".rewinds")) == ["5 rewinds, par 5"]
 }
 
-test "the clock goes beside the button when the phone is turned, and back again" {
+test "the one clock is by the button on a phone, either way round, and in the ledger on a desktop" {
   set_time_limit(120s)
   tab = open_on_screen("/?evening=monday&room=1", 390, 844)
-  for (width, height, home) in [(844, 390, ".console"), (390, 844, ".panel")] {
+  for (width, height, home) in [(844, 390, ".console"), (390, 844, ".console"), (1280, 800, ".panel")] {
     tab.resize(width, height)
     expect tab.texts(role(:timer)).size == 1
     expect tab.texts(css("{home} [role=timer]")) == ["The wizard is 20 s away"]

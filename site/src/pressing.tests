@@ -127,3 +127,12 @@ test "between presses, and once the round is over, the page stays where it's scr
   tab.press("space")
   expect tab.bounding_box(css(".stage")).y < 0.0
 }
+
+test "a tap on the button doesn't also click what the page brings under the finger" {
+  set_time_limit(120s)
+  tab = open_on_screen("/?evening=monday&room=1", 320, 568, has_touch: true)
+  scroll_until(tab, "#hold", 60.0)
+  tab.finger_down(button, 152, 30)
+  tab.finger_up()
+  expect out_of_sight(tab, 320, 568) == [] and tab.count(css(".looked-at")) == 0
+}

@@ -5,7 +5,8 @@ import ../game
 
 pub view HoldButton() {
   // With a handler for moves, the button follows the pointer outside its edges until it's let go.
-  // A mouse sends no pointerup while any of its buttons is down, so this hears mouseup too.
+  // A mouse sends no pointerup while any of its buttons is down, so this hears mouseup too. A press
+  // may scroll the page, so a tap mustn't go on to click whatever is then under the finger.
   <button
     id="hold"
     class="hold"
@@ -16,6 +17,7 @@ pub view HoldButton() {
     on.pointerup={game.release(grip_of(event))}
     on.pointercancel={game.release(grip_of(event))}
     on.mouseup={if event.button == 0 { game.release(:mouse) }}
+    on.touchend.prevent={}
     on.contextmenu.prevent={}
     on.keydown.enter.prevent={if not event.repeat { game.press(:enter) }}
   >

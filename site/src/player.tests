@@ -35,6 +35,12 @@ pub fn off_screen(tab: BrowserTab, parts: [Text], width: Int, height: Int) -> Li
   })
 }
 
+// Scrolls the page until a part is `y` pixels from the top of the screen, or as near as it can be.
+pub fn scroll_until(tab: BrowserTab, part: Str, y: F64) {
+  tab.hover(css(part))
+  tab.scroll_by(css(part), 0.0, tab.bounding_box(css(part)).y - y)
+}
+
 // Waits for the wand to reach the near edge of a thing.
 pub fn await_wand(tab: BrowserTab, label: Str) {
   while tab.texts(css(".targeted")) == [label] { wait(150ms) }

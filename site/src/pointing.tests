@@ -1,10 +1,10 @@
 // Choosing a bead or a line, and reading its forecast, on screens of all sizes.
-import test_tabs { BrowserTab, css }
+import test_tabs { BrowserTab, css, role }
 
 import ./dealer
 import ./evenings { Evening }
 import ./forecast
-import ./player { open_on_screen }
+import ./player { open_on_screen, scroll_until }
 import ./room { Room }
 
 with test_tabs
@@ -65,4 +65,20 @@ test "every bead gives its own forecast, and every picture opens its own history
     expect tab.texts(css(".histories h3"))[0].starts_with("{thing.label}, once ")
     expect tab.count(css(".looked-at")) == 0
   }
+}
+
+// A line of the history that's open, counting from 0.
+fn line(at: Int) -> Text { ".histories li:nth-child({at + 1}) .entry" }
+
+fn scroll_to_bottom(tab: BrowserTab) { scroll_until(tab, ".histories h3", -1000.0) }
+
+test "at the bottom of the smallest phone's page, the third tap chooses the third line" {
+  set_time_limit(120s)
+  tab = open_on_screen("/?evening=sunday&room=1", 320, 568, has_touch: true)
+  tab.tap(role(:tab, "Knitting"))
+  scroll_to_bottom(tab)
+  for at in 0..3 { tab.tap(css(line(at))) }
+  expect tab.texts(css(".looked-at")) == ["Knitted into Gran's birthday scarf"]
+  expect caption(tab)[1]
+    == "2 rewinds would undo 5 events, mending 3 accidents and losing the knitting."
 }

@@ -2,7 +2,7 @@
 import test_tabs { BrowserTab, css, role, wait }
 
 import ./player {
-  await_wand, long_sides, off_screen, open_on_screen, result_of, rewind, short_sides, undone_count,
+  await_wand, long_sides, off_screen, open_on_screen, result_of, rewind, scroll_until, short_sides, undone_count,
 }
 
 with test_tabs
@@ -14,12 +14,6 @@ fn out_of_sight(tab: BrowserTab, width: Int, height: Int) -> List<Text> {
 }
 
 fn is_casting(tab: BrowserTab) -> Bool { tab.attribute(button, "aria-pressed") == "true" }
-
-// Scrolls the page until a part is `y` pixels from the top of the screen, or as near as it can be.
-fn scroll_until(tab: BrowserTab, part: Str, y: F64) {
-  tab.hover(css(part))
-  tab.scroll_by(css(part), 0.0, tab.bounding_box(css(part)).y - y)
-}
 
 test "a finger on the button after choosing a favorite brings the room back, and holds till it lifts" {
   set_time_limit(120s)

@@ -1,7 +1,10 @@
 import test_tabs { BrowserTab, css, role, wait }
 
 import ./evenings { Evening }
-import ./player { hearts, long_sides, off_screen, open_on_screen, open_room, result_of, rewind, short_sides, undone_count }
+import ./player {
+  hearts, long_sides, off_screen, open_on_screen, open_room, result_of, rewind, short_sides,
+  undone_count,
+}
 
 with test_tabs
 
@@ -103,7 +106,9 @@ test "a phone on its side shows the seconds left, the rewinds and par all throug
 test "the one clock is by the button on a phone, either way round, and in the ledger on a desktop" {
   set_time_limit(120s)
   tab = open_on_screen("/?evening=monday&room=1", 390, 844)
-  for (width, height, home) in [(844, 390, ".console"), (390, 844, ".console"), (1280, 800, ".panel")] {
+  for (width, height, home) in [
+    (844, 390, ".console"), (390, 844, ".console"), (1280, 800, ".panel"),
+  ] {
     tab.resize(width, height)
     expect tab.texts(role(:timer)).size == 1
     expect tab.texts(css("{home} [role=timer]")) == ["The wizard is 20 s away"]

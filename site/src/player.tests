@@ -17,7 +17,12 @@ pub const short_sides = [320, 390, 512, 513, 544, 545, 800]
 pub const long_sides = [568, 667, 896, 897, 1280]
 
 // The screen has its size before the page loads.
-pub fn open_on_screen(address: Str, width: Int, height: Int, has_touch: Bool = false) -> BrowserTab {
+pub fn open_on_screen(
+  address: Str,
+  width: Int,
+  height: Int,
+  has_touch: Bool = false,
+) -> BrowserTab {
   tab = open_blank_tab()
   if has_touch { tab.add_touch_screen() }
   tab.resize(width, height)

@@ -3,8 +3,9 @@ import test_tabs { BrowserTab, css, role }
 
 import ./dealer
 import ./evenings { Evening }
+import ./events
 import ./forecast
-import ./player { open_on_screen, scroll_until }
+import ./player { off_screen, open_on_screen, scroll_until }
 import ./room { Room }
 
 with test_tabs
@@ -81,4 +82,49 @@ test "at the bottom of the smallest phone's page, the third tap chooses the thir
   expect tab.texts(css(".looked-at")) == ["Knitted into Gran's birthday scarf"]
   expect caption(tab)[1]
     == "2 rewinds would undo 5 events, mending 3 accidents and losing the knitting."
+}
+
+test "choosing a bead or a line moves nothing under the finger or the mouse" {
+  set_time_limit(120s)
+  device =
+    each(Device { width: 320, height: 1000 }, Device { width: 897, height: 660, has_touch: false })
+  (room, tab) = (dealer.deal(:sunday, 1), device.open(:sunday))
+
+  // This is where the page would slip if it got any shorter.
+  scroll_to_bottom(tab)
+  for thing in room.things {
+    history = events.history_of(room.start.events, thing)
+    for target in [Text("#bead-{history[1]}"), line(0), line(history.size - 1)] {
+      if not off_screen(tab, [target], device.width, device.height).is_empty() {
+        scroll_to_bottom(tab)
+      }
+
+      before = tab.bounding_box(css(target))
+      device.choose(tab, css(target))
+      expect tab.bounding_box(css(target)) == before
+    }
+  }
+}
+
+test "a finger gets the line that it came down on, even if the page moves before it lifts" {
+  set_time_limit(120s)
+  tab = open_on_screen("/?evening=monday&room=1", 320, 568, has_touch: true)
+  scroll_to_bottom(tab)
+  tab.finger_down(css(line(1)), 100, 13)
+  tab.resize(320, 594)
+  tab.finger_up()
+  expect tab.texts(css(".looked-at")) == ["Glazed blue and fired"]
+}
+
+test "a resting mouse chooses nothing when the focus or a press scrolls the page under it" {
+  set_time_limit(120s)
+  tab = open_on_screen("/?evening=monday&room=1", 1093, 500)
+
+  // The history's last line comes under the one, and the other is a bead.
+  (x, y) = each((500.0, 680.0), (500.0, 255.0))
+  tab.point_at(css(".stage"), x, y)
+  tab.focus(css(line(0)))
+  expect tab.texts(css(".looked-at")) == ["Thrown on the wheel"]
+  tab.press("space")
+  expect tab.count(css(".looked-at")) == 0
 }

@@ -2,7 +2,8 @@
 import test_tabs { BrowserTab, css, role, wait }
 
 import ./player {
-  await_wand, long_sides, off_screen, open_on_screen, result_of, rewind, scroll_until, short_sides, undone_count,
+  await_wand, long_sides, off_screen, open_on_screen, result_of, rewind, scroll_until, short_sides,
+  undone_count,
 }
 
 with test_tabs

@@ -101,6 +101,7 @@ aside {
   .scene { margin-inline: -0.5rem; }
 
   .console {
+    --caption-align: start;
     flex-direction: column;
     align-items: stretch;
     min-height: 10rem;
@@ -122,6 +123,7 @@ aside {
   }
 
   .console {
+    --caption-align: start;
     flex-direction: column;
     align-items: stretch;
     gap: 0.5rem;

@@ -95,10 +95,9 @@ test "choosing a bead or a line moves nothing under the finger or the mouse" {
   for thing in room.things {
     history = events.history_of(room.start.events, thing)
     for target in [Text("#bead-{history[1]}"), line(0), line(history.size - 1)] {
-      if not off_screen(tab, [target], device.width, device.height).is_empty() {
-        scroll_to_bottom(tab)
-      }
-
+      // The test's own pointer scrolls to anything that's within 8 pixels of the edge.
+      is_low = not off_screen(tab, [target], device.width, device.height - 8).is_empty()
+      if is_low { scroll_to_bottom(tab) }
       before = tab.bounding_box(css(target))
       device.choose(tab, css(target))
       expect tab.bounding_box(css(target)) == before

@@ -6,19 +6,23 @@ import ../inspection
 
 pub view Caption() {
   <div class="caption" role="status">
+    <div class.covered={inspection.event_id is not none}><Report/></div>
     if inspection.event_id is some(id) {
-      <Heading id={id}/>
-      <Forecast id={id}/>
-    } else if game.last_rewind is some(last) {
-      <Heading id={last.undone[0]}/>
-      <p class.costly={not last.treasures.is_empty()}>
-        "That undid {last.summary(is_favorite_lost: game.is_favorite_lost)}."
-      </p>
-    } else {
-      <p class="heading">"The wizard's teapot is in pieces, and he's due home."</p>
-      <p>"Hold as the wand passes a thing to rewind it. Point at a bead to see what would go."</p>
+      <div class="forecast"><Heading id={id}/><Forecast id={id}/></div>
     }
   </div>
+}
+
+view Report() {
+  if game.last_rewind is some(last) {
+    <Heading id={last.undone[0]}/>
+    <p class.costly={not last.treasures.is_empty()}>
+      "That undid {last.summary(is_favorite_lost: game.is_favorite_lost)}."
+    </p>
+  } else {
+    <p class="heading">"The wizard's teapot is in pieces, and he's due home."</p>
+    <p>"Hold as the wand passes a thing to rewind it. Point at a bead to see what would go."</p>
+  }
 }
 
 view Heading(id: Int) {

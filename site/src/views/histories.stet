@@ -69,15 +69,18 @@ view Heading(thing: Thing) {
 view Entry(id: Int) {
   live told = game.timeline.events[id]
 
+  // A tap's click is prevented, since it goes to whatever is under the finger by then.
   <li>
     <button
       class="plain entry"
       class.looked-at={inspection.event_id == id}
-      on.pointerenter={inspection.look_at_event(@told.thing, id)}
-      on.pointerleave={inspection.pointer_left(event)}
+      on.pointermove={inspection.pointer_moved(event, @told.thing, id)}
+      on.pointerleave={inspection.pointer_left(event, id)}
+      on.pointerup={inspection.look_at_event(@told.thing, id)}
+      on.touchend.prevent={}
       on.click={inspection.look_at_event(@told.thing, id)}
       on.focus={inspection.look_at_event(@told.thing, id)}
-      on.blur={if inspection.event_id == id { inspection.look_away() }}
+      on.blur={inspection.look_away_from(id)}
     >
       <beads.Symbol sort={beads.sort_of(@told)}/>
       if game.timeline.stands(id) { <span>{@told.text}</span> } else { <del>{@told.text}</del> }

@@ -79,7 +79,7 @@ view Bead(id: Int) {
   live told = game.room.start.events[id]
 
   // A finger is wider than a bead, and the browser gives its tap to the nearest thing that listens
-  // for clicks. The keyboard has the bead's line in the history.
+  // for clicks. It's otherwise chosen as its line in the history is, which the keyboard can reach.
   <g
     class="bead"
     role="presentation"
@@ -88,8 +88,10 @@ view Bead(id: Int) {
     class.doomed={@doomed.has(id)}
     class.dear={@told.is_precious()}
     transform="translate({@points[id].text()})"
-    on.pointerenter={inspection.look_at_event(@told.thing, id)}
-    on.pointerleave={inspection.pointer_left(event)}
+    on.pointermove={inspection.pointer_moved(event, @told.thing, id)}
+    on.pointerleave={inspection.pointer_left(event, id)}
+    on.pointerup={inspection.look_at_event(@told.thing, id)}
+    on.touchend.prevent={}
     on.click={inspection.look_at_event(@told.thing, id)}
   >
     <circle class="reach" r="21"/>

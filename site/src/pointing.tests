@@ -38,6 +38,21 @@ fn Device.choose(self, tab: BrowserTab, target: Str) {
   if @has_touch { tab.tap(target) } else { tab.hover(target) }
 }
 
+// A line of the history that's open, counting from 0.
+fn line(at: Int) -> Text { ".histories li:nth-child({at + 1}) .entry" }
+
+fn scroll_to_bottom(tab: BrowserTab) { scroll_until(tab, ".histories h3", -1000.0) }
+
+// What keeps the chosen bead or line from being seen with its whole forecast.
+fn obstacles(tab: BrowserTab, chosen: Str, width: Int, height: Int) -> List<Text> {
+  var found = off_screen(tab, [chosen, ".forecast"], width, height)
+  if tab.bounding_box(css(".forecast")).overlaps(tab.bounding_box(css(chosen))) {
+    found.push("the forecast covers it")
+  }
+
+  found
+}
+
 test "a tap on a first bead gives its forecast, and one on a picture opens its history" {
   set_time_limit(120s)
   (width, height) = each((390, 844), (320, 568))
@@ -48,6 +63,7 @@ test "a tap on a first bead gives its forecast, and one on a picture opens its h
     "4 rewinds would undo 13 events, mending 2 accidents and losing the supper, the knitting and the shoelaces.",
   ]
 
+  expect obstacles(tab, "#bead-2", width, height) == []
   tab.tap(css("#shelf-boots .figure"))
   expect tab.texts(css(".histories h3")) == ["Boots, once a piece of hide"]
 }
@@ -67,11 +83,6 @@ test "every bead gives its own forecast, and every picture opens its own history
     expect tab.count(css(".looked-at")) == 0
   }
 }
-
-// A line of the history that's open, counting from 0.
-fn line(at: Int) -> Text { ".histories li:nth-child({at + 1}) .entry" }
-
-fn scroll_to_bottom(tab: BrowserTab) { scroll_until(tab, ".histories h3", -1000.0) }
 
 test "at the bottom of the smallest phone's page, the third tap chooses the third line" {
   set_time_limit(120s)
@@ -126,4 +137,15 @@ test "a resting mouse chooses nothing when the focus or a press scrolls the page
   expect tab.texts(css(".looked-at")) == ["Thrown on the wheel"]
   tab.press("space")
   expect tab.count(css(".looked-at")) == 0
+}
+
+test "in a short window, Tab shows a line together with its forecast" {
+  set_time_limit(120s)
+  (width, height) = each((1093, 500), (844, 390))
+  tab = open_on_screen("/?evening=monday&room=1", width, height)
+  tab.press_in("Favorite", "tab")
+  expect tab.is_focused(css(".entry", text: "Thrown on the wheel"))
+  expect caption(tab)[1]
+    == "3 rewinds would undo 3 events, mending 1 accident and losing the teapot."
+  expect obstacles(tab, line(0), width, height) == []
 }

@@ -5,7 +5,7 @@ import ./dealer
 import ./evenings { Evening }
 import ./events
 import ./forecast
-import ./player { off_screen, open_on_screen, scroll_until }
+import ./player { off_screen, open_on_screen, scroll_until, short_sides }
 import ./room { Room }
 
 with test_tabs
@@ -75,12 +75,29 @@ test "every bead gives its own forecast, and every picture opens its own history
   for id in 0..room.start.events.size {
     device.choose(tab, css("#bead-{id}"))
     expect caption(tab) == foretold(room, id)
+    expect obstacles(tab, "#bead-{id}", device.width, device.height) == []
+    expect not tab.bounding_box(css(".forecast")).overlaps(tab.bounding_box(css("#hold")))
   }
 
   for thing in room.things {
     tab.tap(css("#shelf-{thing.name} .figure"))
     expect tab.texts(css(".histories h3"))[0].starts_with("{thing.label}, once ")
     expect tab.count(css(".looked-at")) == 0
+  }
+}
+
+// A step fails if its target is covered, so no forecast may hide the next line or tab either.
+test "every line of every history gives its own forecast, in sight" {
+  set_time_limit(120s)
+  (evening, device) = (each(Evening.sunday, Evening.dawn), each(devices))
+  (room, tab) = (dealer.deal(evening, 1), device.open(evening))
+  for thing in room.things {
+    tab.tap(role(:tab, thing.label))
+    for at, id in events.history_of(room.start.events, thing) {
+      device.choose(tab, css(line(at)))
+      expect caption(tab) == foretold(room, id)
+      expect obstacles(tab, line(at), device.width, device.height) == []
+    }
   }
 }
 
@@ -148,4 +165,25 @@ test "in a short window, Tab shows a line together with its forecast" {
   expect caption(tab)[1]
     == "3 rewinds would undo 3 events, mending 1 accident and losing the teapot."
   expect obstacles(tab, line(0), width, height) == []
+}
+
+// Event 7 of Sunday 16 has the longest forecast in Sunday's first 600 rooms.
+test "on any screen, a long forecast is in sight with its bead or line at the top, middle or bottom" {
+  set_time_limit(180s)
+  short = each(short_sides)
+  tab = open_on_screen("/?evening=sunday&room=16", 1280, 800)
+  for long in [568, 896, 897].filter(long => long > short) {
+    for (width, height) in [(short, long), (long, short)] {
+      tab.resize(width, height)
+      for chosen in [Text("#bead-7"), line(0)] {
+        for y in [10, height / 2, height - 80] {
+          scroll_until(tab, chosen, F64(y))
+          tab.hover(css(chosen))
+          expect obstacles(tab, chosen, width, height) == []
+        }
+      }
+    }
+  }
+
+  expect caption(tab) == foretold(dealer.deal(:sunday, 16), 7)
 }

@@ -115,6 +115,15 @@ aside {
 @media (max-height: 32rem) and (orientation: landscape) {
   .page { max-width: 64rem; }
 
+  /* The histories keep to the left, so that a line's forecast has the right to itself. */
+  main {
+    grid-template-columns: repeat(2, minmax(0, 1fr));
+    grid-auto-flow: dense;
+  }
+
+  .play, aside :global(.briefing) { grid-column: span 2; }
+  aside :global(.ledger) { grid-column: 2; }
+
   .play {
     display: grid;
     grid-template-columns: minmax(0, calc((100svh - 1rem) * 1000 / 720)) minmax(16.25rem, 1fr);

@@ -95,6 +95,9 @@ task show_play_on_turning {
   loop {
     was_sideways = is_sideways()
     while is_sideways() == was_sideways { await Window.wait_for(["resize"]) }
+
+    // This puts away any forecast, which could be pinned over the room.
+    inspection.look_at_thing(inspection.thing)
     show_play()
   }
 }

@@ -187,3 +187,23 @@ test "on any screen, a long forecast is in sight with its bead or line at the to
 
   expect caption(tab) == foretold(dealer.deal(:sunday, 16), 7)
 }
+
+test "a pinned forecast has nothing over it, and a tap, a turn or scrolling away takes it down" {
+  set_time_limit(120s)
+  tab = open_on_screen("/?evening=monday&room=1", 320, 568, has_touch: true)
+  tab.tap(css("#bead-2"))
+  pinned = tab.bounding_box(css(".at-top"))
+
+  // This step fails if something else is at the point.
+  for y in [10.0, pinned.height / 2.0, pinned.height - 10.0] {
+    for x in [10.0, pinned.width - 10.0] { tab.point_at(css(".forecast"), x, y) }
+  }
+
+  match each("tap", "turn", "scroll") {
+    "tap" => tab.tap(css(".forecast"))
+    "turn" => tab.resize(568, 320)
+    else => scroll_to_bottom(tab)
+  }
+
+  expect tab.count(css(".at-top, .at-bottom")) == 0
+}

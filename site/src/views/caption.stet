@@ -3,12 +3,13 @@
 import ../forecast
 import ../game
 import ../inspection
+import ./in_sight { InSight }
 
 pub view Caption() {
   <div class="caption" role="status">
     <div class.covered={inspection.event_id is not none}><Report/></div>
     if inspection.event_id is some(id) {
-      <div class="forecast"><Heading id={id}/><Forecast id={id}/></div>
+      <InSight id={id}><Heading id={id}/><Forecast id={id}/></InSight>
     }
   </div>
 }

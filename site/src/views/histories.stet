@@ -74,12 +74,12 @@ view Entry(id: Int) {
     <button
       class="plain entry"
       class.looked-at={inspection.event_id == id}
-      on.pointermove={inspection.pointer_moved(event, @told.thing, id)}
+      on.pointermove={inspection.pointer_moved(event, @told.thing, id, :line)}
       on.pointerleave={inspection.pointer_left(event, id)}
-      on.pointerup={inspection.look_at_event(@told.thing, id)}
+      on.pointerup={inspection.look_at_event(@told.thing, id, :line)}
       on.touchend.prevent={}
-      on.click={inspection.look_at_event(@told.thing, id)}
-      on.focus={inspection.look_at_event(@told.thing, id)}
+      on.click={inspection.look_at_event(@told.thing, id, :line)}
+      on.focus={inspection.look_at_event(@told.thing, id, :line)}
       on.blur={inspection.look_away_from(id)}
     >
       <beads.Symbol sort={beads.sort_of(@told)}/>

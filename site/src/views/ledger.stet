@@ -6,7 +6,7 @@ import ./beads
 live seconds_left = game.current.seconds_left()
 
 pub view Ledger() {
-  <section class="panel">
+  <section class="panel ledger">
     <Road/>
     <Figures/>
     <div class="tally">

@@ -23,7 +23,7 @@ fn doomed_with(root: Int?) -> List<Int> {
 }
 
 pub view Web() {
-  <g class.forecasting={inspection.event_id is not none and not @doomed.is_empty()}>
+  <g id="web" class.forecasting={inspection.event_id is not none and not @doomed.is_empty()}>
     for thing in game.room.things { <Lane thing={thing}/> }
     for at, thread in @all_threads key at { <Strand thread={thread}/> }
     for at, thread in @all_threads key at { <Arrowhead thread={thread}/> }
@@ -88,11 +88,11 @@ view Bead(id: Int) {
     class.doomed={@doomed.has(id)}
     class.dear={@told.is_precious()}
     transform="translate({@points[id].text()})"
-    on.pointermove={inspection.pointer_moved(event, @told.thing, id)}
+    on.pointermove={inspection.pointer_moved(event, @told.thing, id, :bead)}
     on.pointerleave={inspection.pointer_left(event, id)}
-    on.pointerup={inspection.look_at_event(@told.thing, id)}
+    on.pointerup={inspection.look_at_event(@told.thing, id, :bead)}
     on.touchend.prevent={}
-    on.click={inspection.look_at_event(@told.thing, id)}
+    on.click={inspection.look_at_event(@told.thing, id, :bead)}
   >
     <circle class="reach" r="21"/>
     <circle class="ghost" r="6"/>

@@ -23,7 +23,12 @@ html, body {
   color: var(--paper);
 }
 
-html { scroll-padding-block: 0.5rem; }
+html {
+  scroll-padding-block: 0.5rem;
+
+  /* A bead that opens a long history mustn't bring in a scroll bar, which would move the bead. */
+  overflow-y: scroll;
+}
 
 .panel {
   display: grid;

@@ -56,7 +56,11 @@ main {
   min-height: 6rem;
 }
 
-.clock { display: none; font-size: 0.82rem; }
+.clock {
+  display: none;
+  min-width: 16.25rem;
+  font-size: 0.82rem;
+}
 
 aside {
   display: grid;

@@ -191,3 +191,10 @@ test "on the smallest phone, the reason why a thing can't be the favorite is in 
   sentence = tab.bounding_box(css("#refusal"))
   expect sentence.height > 0.0 and sentence.y + sentence.height <= 568.0
 }
+
+test "where the button is beside the caption, the clock's two figures don't run together" {
+  set_time_limit(120s)
+  tab = open_on_screen("/?evening=sunday&room=1", 667, 545, has_touch: true)
+  timer = tab.bounding_box(role(:timer))
+  expect tab.bounding_box(css(".rewinds")).x >= timer.x + timer.width + 10.0
+}

@@ -3,7 +3,7 @@
 
 pub table Evening | label: Str  | title: Str                 | lesson: Str {
   monday          | "Monday"    | "The loose loop"           | "Both accidents began with the cozy. Rewind it by one event, and then let go."
-  tuesday         | "Tuesday"   | "One thing led to another" | "Follow the red threads back. One rewind at the root undoes a whole chain."
+  tuesday         | "Tuesday"   | "One thing led to another" | "Follow the red threads back. Cutting a chain undoes all that came after, but its root may lie buried."
   wednesday       | "Wednesday" | "Buried treasure"          | "An accident lies behind something precious. Leave that thing be, and undo the cause."
   thursday        | "Thursday"  | "A happy accident"         | "Some good came of the mischief. Cut the chain after the gold thread leaves it."
   friday          | "Friday"    | "Crossed threads"          | "Look before you cast. The wizard only sets out at your first spell."

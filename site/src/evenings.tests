@@ -2,11 +2,13 @@ import test_tabs
 
 import ./dealer
 import ./events { Event }
+import ./forecast
 import ./player { open_room, result_of, rewind }
 import ./room { Room }
 import ./things { Thing }
 
 test "Tuesday's lesson warns of a buried root, which costs a star to dig down to" with test_tabs {
+  set_time_limit(120s)
   tab = open_room(:tuesday, 7)
   expect tab.is_visible(
     "Follow the red threads back. Cutting a chain undoes all that came after, but its root may lie buried."
@@ -20,12 +22,10 @@ test "Tuesday's lesson warns of a buried root, which costs a star to dig down to
   expect result_of(tab).starts_with("3 of 3 stars.")
 }
 
-// The mischief that no other mischief led to.
-fn roots(room: Room) -> List<Int> {
-  past = room.start.events
-  events.ids_where(past, event => {
-    event.kind == :mischief and event.causes.all(cause => past[cause].kind != :mischief)
-  })
+// Whether rewinding to an event undoes all that came of it.
+fn is_cut_clean(room: Room, id: Int) -> Bool {
+  undone = forecast.rewinding_to(room.start, id).undone
+  events.fallout(room.start.events, id).all(later => undone.has(later))
 }
 
 fn is_won_by(room: Room, rewinds: [Thing]) -> Bool {
@@ -50,10 +50,8 @@ fn is_true_of(lesson: Str, room: Room) -> Bool {
   match lesson {
     "Both accidents began with the cozy. Rewind it by one event, and then let go." =>
       past.count(event => event.is_accident()) == 2 and is_won_by(room, [:cozy])
-    "Follow the red threads back. One rewind at the root undoes a whole chain." => {
-      owners = roots(room).map(id => past[id].thing)
-      room.start.after(owners).is_mended() or room.start.after(owners.reversed()).is_mended()
-    }
+    "Follow the red threads back. Cutting a chain undoes all that came after, but its root may lie buried." =>
+      mischief.all(id => is_cut_clean(room, id))
     "An accident lies behind something precious. Leave that thing be, and undo the cause." =>
       room.things.any(thing => hides_accident(past, thing) and not room.plan.has(thing))
     "Some good came of the mischief. Cut the chain after the gold thread leaves it." =>

@@ -42,6 +42,22 @@ twelve things. The address names the room, so you can send it to a friend, and t
 answer. Your best stars are kept in the browser, and a bare address opens the first of the ten that
 has none, or else Dawn. Outside the help, Space only ever casts, so press other buttons with Enter.
 
+## What's in sight
+
+This holds on screens from 320 by 568 up, either way round.
+
+- **The whole room, the button and the seconds left** are scrolled into sight as a round begins, at
+  every press, and when the screen is turned. That doesn't break a hold. At other times, and once the
+  round is over, the page stays where it's scrolled. In one column, the seconds left, the rewinds and
+  par are above the button during play.
+- **A forecast shows whole, together with its bead or line.** It's in the caption by the button if
+  all of it fits on the screen there. Otherwise it's pinned to the top or bottom of the screen, clear
+  of the beads or the history and of the button. If neither edge is clear, it takes the one that's
+  farther from what was chosen. There are no forecasts once the round is over.
+- **A finger gets the bead or line that it came down on,** unless it scrolls the page. The forecast
+  stays until the next press, choice or turn of the screen, and a tap on a pinned one puts it away.
+  A mouse chooses only by moving, and choosing a bead or a line never moves the page.
+
 ## A favorite
 
 Before the first press, the button beside a thing's history makes it the **favorite**. The last step
@@ -172,17 +188,20 @@ that uses them. These are only tested:
   keys or fingers hold the button, the spell lasts until both let go.
 - That the page keeps or drops the favorite as rooms begin, has it in the address, and says why one
   is refused.
-- What the page shows: the beads, threads, counts and endings, and a forecast's wording. The room and
-  the button fit together on screens from 320 by 568 up, either way round. As the page opens and as
-  each round begins, it scrolls just far enough to show them both. On a sideways phone, the seconds
-  left, the rewinds and par are above the button during play.
+- What the page shows: the beads, threads, counts and endings, and a forecast's wording.
+- All of "What's in sight". Presses, turns and one long forecast are tried on both sides of the sizes
+  at which the layout changes. Every bead, line and picture of Sunday 1 and Dawn 1 is tried on three
+  phones and a desktop. The touches are Chromium's emulation, with the page not zoomed.
+- That Monday's advice wins its rooms, that Tuesday's cuts undo all that came after, and that
+  Wednesday's and Thursday's rooms have what their lessons tell of, in 300 rooms of each.
 - That a chime that can't sound when it's due is dropped, and that the others do sound. It's proved
   that a note is only played once the speaker has said that it's awake (sound.stet). The tests listen
   to a fake speaker, and none can observe what the browser's own does (speaker.stet).
 - That a held Enter doesn't dismiss the verdict. Stet sees to that itself, so there's no code for it.
 
 The drawings and the wording of the stories were checked by eye, and so were the threads' boldness
-and the dark edge that shows which red or gold thread passes over which. Opening was timed by hand:
+and the dark edge that shows which red or gold thread passes over which. The tests' browser has no
+scroll bars, so it was checked by hand that none comes in to move the beads. Opening was timed by hand:
 the night rooms that take the most drafts to deal were drawn within 0.4 s, in Chromium on a desktop
 machine. The chimes play without error in a test, but nobody has listened to them. Timing the wand
 takes sight, so the game can't be played with a screen reader alone.
@@ -204,7 +223,9 @@ It uses Stet's look, icons, dialog and tabs, and leaves out these parts that mig
 
 - **shortcuts** hears a key being pressed, and the one key here has to be held and let go.
 - **toasts** and **tooltips** appear in a corner or over the neighboring beads. News belongs on the
-  thing that it's about, and a forecast mustn't hide the threads, so it goes under the picture.
+  thing that it's about, and a forecast mustn't hide the threads, so it goes in the caption.
   The reason why a thing can't be the favorite goes under its button.
+- **floating** puts a box against its anchor, where a forecast would cover the next bead, line or
+  picture that a finger wants. So one that's out of sight is pinned to the screen's edge instead.
 - **extra/undo** steps through versions of a whole document, and the spell picks out single events.
 - **extra/zoomable** would hide part of the wand's swing, which has to stay in view.

@@ -26,7 +26,12 @@ claim never uses Room.of except [dealer.deal, favorite.favor]
 claim never uses Speaker.ring except [sound.chime]
 
 view Page() {
-  <div class="page dark" style.min-height="{inspection.least_page_height}px" on.keydown={controls.key_down(event)} on.keyup={controls.key_up(event)}>
+  <div
+    class="page dark"
+    style.min-height="{inspection.least_page_height}px"
+    on.keydown={controls.key_down(event)}
+    on.keyup={controls.key_up(event)}
+  >
     <header>
       <h1>"The Overeager Undo Spell"</h1>
       <button class="ghost" aria-label="How to play" on.click={game.open_help()}>

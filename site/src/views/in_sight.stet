@@ -60,6 +60,7 @@ fn box_of(selector: Str) -> Rect { page.rect(selector) else panic("{selector} is
 
 // Whether all of a box is on the screen, and it covers none of the others.
 fn is_clear(box: Rect, others: [Str]) -> Bool {
-  0.0 <= box.y and box.y + box.height <= screen().height
+  0.0 <= box.y
+    and box.y + box.height <= screen().height
     and not others.any(other => box.overlaps(box_of(other)))
 }

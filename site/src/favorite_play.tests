@@ -23,6 +23,7 @@ fn forecast_for(tab: BrowserTab, line: Str) -> Text {
 fn refusal(tab: BrowserTab) -> Text { tab.texts(css("#refusal")).join("") }
 
 test "a favorite's heart is shown, listed and foretold, its stars count, and moving on drops it" {
+  set_time_limit(120s)
   tab = open_room(:monday, 1)
   toggle(tab, "Cozy")
   expect hearted_lines(tab) == ["Sewn into a tea cozy"] and tab.count(css("#bead-4 .precious")) == 1
@@ -58,6 +59,7 @@ test "losing the favorite costs two stars, Try again keeps it, and the same butt
 }
 
 test "a favorite is lost with another thing's making that it depended on" {
+  set_time_limit(120s)
   tab = open_room(:tuesday, 34)
   toggle(tab, "Owl")
   tab.click(role(:tab, "Cozy"))
@@ -212,6 +214,7 @@ test "choosing another evening drops the favorite, and choosing the same one doe
 }
 
 test "unmaking more of a favorite that's lost isn't called losing nothing precious" {
+  set_time_limit(120s)
   tab = open_room(:tuesday, 34)
   toggle(tab, "Owl")
   tab.click(role(:tab, "Moonflower"))

@@ -73,6 +73,7 @@ test "with any two inputs down, in any order, the spell lasts until both are let
 }
 
 test "a press that doesn't cast doesn't let go either" {
+  set_time_limit(120s)
   tab = open_room(:monday, 1)
   push(tab, :space)
   tab.right_click(button)

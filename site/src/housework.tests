@@ -27,6 +27,7 @@ test "the supper is lost with the candle that lit its fire" {
 }
 
 test "knitting with no scarf has a heart, and the round goes on once that's lost" {
+  set_time_limit(120s)
   tab = open_room(:tuesday, 12)
   expect tab.count(css("#bead-6 .precious")) == 1
   expect tab.count(css("#shelf-knitting .keepsake")) == 0

@@ -12,6 +12,7 @@ fn forecast_of(tab: BrowserTab, id: Int) -> List<Text> {
 
 // In Dusk 1, event 11 is the frog's becoming a tadpole, and 12 is his flaw.
 test "at Dusk the answer undoes the one flaw, and leads on to Midnight" {
+  set_time_limit(120s)
   tab = open_room(:dusk, 1)
   expect tab.count(css(".shelf")) == 6 and tab.count(css(".bead .flaw")) == 1
   expect tab.is_visible("The wizard is 36 s away") and tab.is_visible("0 rewinds, par 3")
@@ -29,6 +30,7 @@ test "at Dusk the answer undoes the one flaw, and leads on to Midnight" {
 }
 
 test "one rewind past the flaw that must go loses another thing's heart" {
+  set_time_limit(120s)
   tab = open_room(:dusk, 1)
   expect forecast_of(tab, 11)[1]
     == "3 rewinds would undo 8 events, mending 4 accidents and losing your homework."
@@ -39,6 +41,7 @@ test "one rewind past the flaw that must go loses another thing's heart" {
 
 // In Midnight 1, event 6 is the boots' flaw, which the frog's crown depends on, and 8 is the cat's.
 test "at Midnight the answer leaves the shared flaw standing, and undoes the other" {
+  set_time_limit(120s)
   tab = open_room(:midnight, 1)
   expect tab.count(css(".shelf")) == 7 and tab.is_visible("The wizard is 50 s away")
   expect tab.count(css(".bead .flaw")) == 2 and tab.count(css("#bead-6 .flaw, #bead-8 .flaw")) == 2

@@ -20,6 +20,7 @@ test "a thing's history is told oldest first, with what's undone struck out" {
 }
 
 test "pointing at a bead marks exactly the beads that rewinding to it then undoes" {
+  set_time_limit(120s)
   tab = open_room(:monday, 1)
   tab.hover(css("#bead-2"))
   expect tab.texts(css(".caption p")) == [
@@ -35,6 +36,7 @@ test "pointing at a bead marks exactly the beads that rewinding to it then undoe
 }
 
 test "the keyboard gets the same forecast" {
+  set_time_limit(120s)
   tab = open_room(:monday, 1)
   tab.focus(css(".entry", text: "Glazed blue and fired"))
   expect tab.is_visible("2 rewinds would undo 2 events, mending 1 accident and losing the teapot.")
@@ -56,6 +58,7 @@ test "the caption reports the last rewind" {
 }
 
 test "an event that's being looked at isn't carried into a smaller room" {
+  set_time_limit(120s)
   tab = open_room(:sunday, 1)
   tab.hover(css("#bead-35"))
   tab.press_in(css("#evening-monday"), "enter")

@@ -56,7 +56,7 @@ This holds on screens from 320 by 568 up, either way round.
   farther from what was chosen. There are no forecasts once the round is over.
 - **A finger gets the bead or line that it came down on,** unless it scrolls the page. The forecast
   stays until the next press, choice or turn of the screen, and a tap on a pinned one puts it away.
-  A mouse chooses only by moving, and choosing a bead or a line never moves the page.
+  A mouse chooses only by moving. The page stays still as either of them chooses.
 
 ## A favorite
 
@@ -201,10 +201,11 @@ that uses them. These are only tested:
 
 The drawings and the wording of the stories were checked by eye, and so were the threads' boldness
 and the dark edge that shows which red or gold thread passes over which. The tests' browser has no
-scroll bars, so it was checked by hand that none comes in to move the beads. Opening was timed by hand:
-the night rooms that take the most drafts to deal were drawn within 0.4 s, in Chromium on a desktop
-machine. The chimes play without error in a test, but nobody has listened to them. Timing the wand
-takes sight, so the game can't be played with a screen reader alone.
+scroll bars, so it was checked by hand that none comes in to move the beads.
+
+Opening was timed by hand: the night rooms that take the most drafts to deal were drawn within 0.4 s,
+in Chromium on a desktop machine. The chimes play without error in a test, but nobody has listened to
+them. Timing the wand takes sight, so the game can't be played with a screen reader alone.
 
 ## Where things are
 

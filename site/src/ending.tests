@@ -1,4 +1,4 @@
-import test_tabs { css, wait }
+import test_tabs { css, role, wait }
 
 import ./player { open_room, result_of, rewind, undone_count }
 
@@ -71,4 +71,17 @@ test "a key that's still down when time runs out doesn't dismiss the verdict" {
 
   tab.press("enter")
   expect tab.is_visible("The wizard is 20 s away")
+}
+
+test "the clock turns red for the last five seconds, and then the wizard catches you" {
+  tab = open_room(:monday, 1)
+  tab.press("space")
+  wait(14_500ms)
+  expect tab.texts(role(:timer)) == ["He's home in 6 s"] and tab.count(css(".urgent")) == 0
+  wait(1s)
+  expect tab.texts(css("[role=timer] .urgent")) == ["He's home in 5 s"]
+  wait(5s)
+  expect tab.texts(role(:timer)) == ["The wizard is home"]
+  expect result_of(tab) == "0 of 3 stars. Caught in the act. Time ran out with 2 accidents left."
+  expect tab.texts(css(".speech")) == ["Put. The wand. Down."]
 }

@@ -53,3 +53,28 @@ test "a round that earns no star lists nothing to make again" {
   rewind(tab, "Teapot", count: 2)
   expect noticed(tab) == ["Why is there wet clay where my teapot used to be?"]
 }
+
+test "with two stars and nothing unmade, he only notices the smell" {
+  tab = open_room(:monday, 1)
+  for label in ["Teapot", "Supper"] { rewind(tab, label) }
+  expect result_of(tab).starts_with("2 of 3 stars.")
+  expect noticed(tab) == ["All in order. Though it does smell of last Tuesday in here."]
+}
+
+test "when several hearts are lost, the result names them all, and he asks after the first" {
+  tab = open_room(:monday, 1)
+  rewind(tab, "Cozy", count: 4)
+  expect result_of(tab)
+    == "1 of 3 stars. Mended, at a price. You lost the supper, the knitting and the shoelaces."
+  expect noticed(tab) == [
+    "To make again: the knitting, the supper and the cozy.",
+    "Lovely tea. But whatever became of the supper?",
+  ]
+}
+
+test "he remarks on a thing whose flaw had to go" {
+  tab = open_room(:dusk, 1)
+  for label in ["Frog", "Frog", "Teapot"] { rewind(tab, label) }
+  expect result_of(tab).starts_with("3 of 3 stars.")
+  expect tab.texts(css(".speech")) == ["How odd. Where I left the frog, there's a tadpole."]
+}

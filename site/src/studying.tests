@@ -94,3 +94,63 @@ test "the ring is half closed halfway to the first rewind" {
   expect tab.attribute(css(".charge"), "transform")
     == "{tab.attribute(css(".bead.doomed"), "transform") else ""} rotate(-90) scale(1 -1)"
 }
+
+test "a line that's been undone says so, and marks no bead as about to go" {
+  set_time_limit(120s)
+  tab = open_room(:monday, 1)
+  rewind(tab, "Boots")
+  tab.click(role(:tab, "Boots"))
+  expect tab.count(css(".bead.doomed")) > 0
+  tab.hover(css(".histories li:nth-child(3) .entry"))
+  laces = "Boots: Given new shoelaces, plaited from the cozy's yarn"
+  expect tab.texts(css(".caption p")) == [laces, "This has been undone, so it never happened."]
+  expect tab.texts(css(".caption .undone")) == [laces] and tab.count(css(".bead.doomed")) == 0
+}
+
+test "once the round is over, a bead opens its history but gives no forecast" {
+  set_time_limit(120s)
+  tab = open_room(:monday, 1)
+  for label in ["Teapot", "Supper"] { rewind(tab, label) }
+  tab.hover(css("#bead-2"))
+  expect tab.texts(css(".histories h3")) == ["Cozy, once a sheep"]
+  expect tab.count(css(".forecast")) == 0 and not tab.screen().contains("would undo")
+}
+
+test "once the knitting is lost, a forecast loses nothing else precious, or names what else" {
+  set_time_limit(120s)
+  tab = open_room(:monday, 1)
+  rewind(tab, "Knitting", count: 2)
+  tab.hover(css("#bead-14"))
+  expect tab.texts(css(".caption p")) == [
+    "Cozy: Left with a loop hanging loose",
+    "1 rewind would undo 3 events, mending 2 accidents and losing nothing else precious.",
+  ]
+
+  tab.hover(css("#bead-2"))
+  expect tab.texts(css(".caption p")) == [
+    "Cozy: Wool spun into yarn",
+    "4 rewinds would undo 11 events, mending 2 accidents and losing the supper and the shoelaces.",
+  ]
+}
+
+const opening_words = "The wizard's teapot is in pieces, and he's due home."
+
+test "the caption goes back as the mouse leaves a bead, whose history stays open" {
+  set_time_limit(120s)
+  tab = open_room(:monday, 1)
+  tab.hover(css("#bead-2"))
+  expect tab.texts(css(".caption p"))[0] == "Cozy: Wool spun into yarn"
+  tab.hover(css("h1"))
+  expect tab.texts(css(".caption .heading")) == [opening_words]
+  expect tab.texts(css(".histories h3")) == ["Cozy, once a sheep"]
+}
+
+test "the caption goes back as the focus leaves a line" {
+  set_time_limit(120s)
+  tab = open_room(:monday, 1)
+  tab.press_in("Favorite", "tab")
+  expect tab.texts(css(".caption p"))[0] == "Teapot: Thrown on the wheel"
+  tab.press("shift+tab")
+  expect tab.texts(css(".caption .heading")) == [opening_words]
+  expect tab.texts(css(".histories h3")) == ["Teapot, once a lump of clay"]
+}

@@ -104,3 +104,18 @@ test "a saved score that no round could earn is ignored, and the others are kept
     == [0, 0, 0, 0, 2, 0, 0, 0, 0, 0]
   expect tab.attribute(css("nav [aria-current=true]"), "aria-label") == "Monday, 0 of 3 stars"
 }
+
+test "an address with only a room opens it on the first evening that has no star" {
+  tab = open_room(:monday, 1)
+  tab.visit("/?room=7")
+  expect tab.texts(css(".room")) == ["Monday, room 7"]
+  tab.store(:local, "progress", `{"best":{"monday":1}}`)
+  tab.visit("/?room=7")
+  expect tab.texts(css(".room")) == ["Tuesday, room 7"]
+}
+
+test "an address with a room that's out of range opens one of its evening's, and then names it" {
+  tab = open_tab("/?evening=friday&room=10000")
+  number = try tab.address().strip_prefix("/?evening=friday&room=")?.to_int()
+  expect 1 <= number <= 9999 and tab.texts(css(".room")) == ["Friday, room {number}"]
+}

@@ -21,9 +21,6 @@ pub data Event {
 pub fn Event.is_accident(self) -> Bool { @kind is :accident(_) }
 pub fn Event.is_precious(self) -> Bool { @treasure is not none }
 
-// Whether it's a step in the making of the knitting or the supper.
-pub fn Event.is_housework(self) -> Bool { @kind == :making and @thing is :knitting | :supper }
-
 pub fn ids_where(events: [Event], is_wanted: fn(Event) -> Bool) -> List<Int> {
   var ids = List<Int>()
   for id, event in events {

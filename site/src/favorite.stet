@@ -94,13 +94,6 @@ pub fn favor(dealt: Room, thing: Thing) -> Room {
     else panic("the plan works, and each step of a making depends on the one before")
 }
 
-// Whether there's a favorite, and any step in its making has been undone.
-pub fn is_lost(thing: Thing?, timeline: Timeline) -> Bool {
-  timeline.undone.any(
-    id => timeline.events[id].thing == thing and timeline.events[id].kind == :making
-  )
-}
-
 // The last step in the thing's making gets a heart that's named for it, and nothing else changes.
 spec fn gains_heart(before: [Event], thing: Thing, now: [Event]) -> Bool {
   now.size == before.size and any made in 0..before.size {

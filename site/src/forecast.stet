@@ -1,9 +1,10 @@
 // What rewinding would do, or has just done. Both are found by casting the real spell on a copy, so
 // they can't disagree with it.
 import ./events { Event }
+import ./room { Room, must_stay_made }
 import ./things { Thing }
 import ./timeline { Timeline }
-import ./undoing { spares_knitting_and_supper, undone_after, undone_after_one }
+import ./undoing { spares_making, undone_after, undone_after_one }
 import ./words
 
 pub data Outcome {
@@ -12,8 +13,8 @@ pub data Outcome {
   undone: List<Int>,
   accidents: Int,
   treasures: List<Text>,
-  // Whether any making of the knitting or the supper is undone by the end, perhaps from earlier.
-  is_housework_undone: Bool,
+  // The things that are unmade by the end, perhaps from earlier.
+  unmade: List<Thing>,
 }
 
 // It counts every accident, and names every treasure, among the events that it lists.
@@ -68,7 +69,9 @@ pub fn between(earlier: Timeline, later: Timeline, rewinds: Int) -> Outcome {
   // It names no treasure just when no heart is among its events.
   claim result.treasures.is_empty()
     == (every id in result.undone { later.events[id].treasure is none })
-  claim result.is_housework_undone == not spares_knitting_and_supper(later.events, later.undone)
+  claim every thing: Thing {
+    result.unmade.has(thing) == not spares_making(later.events, later.undone, thing)
+  }
 
   undone = later.undone[earlier.undone.size..]
   Outcome {
@@ -76,14 +79,14 @@ pub fn between(earlier: Timeline, later: Timeline, rewinds: Int) -> Outcome {
     undone,
     accidents: undone.count(id => later.events[id].is_accident()),
     treasures: undone.filter_map(id => later.events[id].treasure),
-    is_housework_undone: later.undone.any(id => later.events[id].is_housework()),
+    unmade: Thing.all.filter(thing => later.has_unmade(thing)),
   }
 }
 
 // Such as "3 events, mending 2 accidents and losing nothing precious".
-pub fn Outcome.summary(self, is_favorite_lost: Bool = false) -> Text {
+pub fn Outcome.summary(self, room: Room) -> Text {
   mended = if @accidents == 0 { "nothing" } else { @accidents.with_noun("accident", "accidents") }
-  has_cost_already = @is_housework_undone or is_favorite_lost
+  has_cost_already = @unmade.any(thing => must_stay_made(thing, room.favorite))
   no_heart = if has_cost_already { "nothing else precious" } else { "nothing precious" }
   lost = if @treasures.is_empty() { no_heart } else { words.listed(@treasures) }
   "{@undone.size.with_noun("event", "events")}, mending {mended} and losing {lost}"

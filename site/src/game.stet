@@ -37,7 +37,6 @@ pub live target = @current.target()
 pub live is_held = @current.is_held()
 
 pub live last_rewind = forecast.last_rewind(@room.start, @rewound)
-pub live is_favorite_lost = favorite.is_lost(@room.favorite, @timeline)
 
 fn opening_choice() -> Choice {
   usual = any_room(@earned.first_unmended())

@@ -17,7 +17,7 @@ fn foretold(room: Room, id: Int) -> List<Text> {
   (told, outcome) = (room.start.events[id], forecast.rewinding_to(room.start, id))
   [
     "{told.thing.label}: {told.text}",
-    "{outcome.rewinds.with_noun("rewind", "rewinds")} would undo {outcome.summary()}.",
+    "{outcome.rewinds.with_noun("rewind", "rewinds")} would undo {outcome.summary(room)}.",
   ]
 }
 

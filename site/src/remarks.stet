@@ -28,10 +28,7 @@ pub fn explanation(played: Round) -> Text {
 
 // The things that have any making undone, from left to right.
 fn unmade_things(played: Round) -> List<Thing> {
-  past = played.timeline.events
-  played.room.things.filter(
-    thing => played.timeline.undone.any(id => past[id].thing == thing and past[id].kind == :making)
-  )
+  played.room.things.filter(thing => played.timeline.has_unmade(thing))
 }
 
 pub fn to_make_again(played: Round) -> Text? {

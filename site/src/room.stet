@@ -1,7 +1,7 @@
 // A room that's fit to be played.
 import ./events { Event, fallout, stems_from }
 import ./flaws { has_fair_flaws }
-import ./things { Thing }
+import ./things { Thing, housework }
 import ./timeline { Timeline }
 import ./undoing { puts_right, spares_knitting_and_supper, spares_teapot, undone_after }
 import ./verdict { has_teapot }
@@ -82,7 +82,7 @@ pub fn Room.of(
 
   if favorite is some(thing) and not things.has(thing) { return none }
   for step, event in past {
-    is_prized = event.is_housework() or (event.thing == favorite and event.kind == :making)
+    is_prized = event.kind == :making and must_stay_made(event.thing, favorite)
     if is_prized and not leads_to_own_heart(past, step) { return none }
   }
 
@@ -90,8 +90,15 @@ pub fn Room.of(
   if not plan.all(thing => things.has(thing)) { return none }
   end = start.after(plan)
   if not (end.is_mended() and end.is_unspoiled() and has_teapot(end)) { return none }
-  if end.undone.any(id => past[id].is_housework()) { return none }
+  if housework.any(thing => end.has_unmade(thing)) { return none }
   Room { things, start, plan, favorite }
+}
+
+// Whether unmaking this thing at all counts as losing something precious.
+pub fn must_stay_made(thing: Thing, favorite: Thing?) -> Bool {
+  claim result == (thing is :knitting | :supper or thing == favorite)
+
+  housework.has(thing) or thing == favorite
 }
 
 fn leads_to_own_heart(past: [Event], step: Int) -> Bool {

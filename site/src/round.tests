@@ -1,11 +1,9 @@
 import ./dealer
 import ./evenings { Evening }
-import ./samples { loosened, smashed, tangled, tea_time }
+import ./samples { loosened, smashed, tangled, tea_room }
 
 // The wand starts on the cozy.
-fn tea_round() -> Round {
-  Round(Room.of([:cozy, :boots, :teapot], tea_time(), [:cozy]) else panic("the plan works"), 1000)
-}
+fn tea_round() -> Round { Round(tea_room(), 1000) }
 
 fn Round.wait(edit self, ms: Int) {
   for _ in 0..ms / 20 { @advance(20) }

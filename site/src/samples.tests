@@ -1,5 +1,6 @@
 // A small history, written by hand, that the tests of the rules share.
 import ./events { Event }
+import ./room { Room }
 import ./timeline { Timeline }
 
 pub const spun = 0
@@ -23,4 +24,8 @@ pub fn tea_time() -> Timeline {
     Event { thing: :boots, kind: :accident(:tangled), causes: [loosened] },
     Event { thing: :teapot, kind: :keepsake, causes: [glazed], treasure: "the dormouse" },
   ]) else panic("the sample's causes come first")
+}
+
+pub fn tea_room() -> Room {
+  Room.of([:cozy, :boots, :teapot], tea_time(), [:cozy]) else panic("the plan works")
 }

@@ -1,7 +1,7 @@
 // A room's history while it's being written.
 import ./events { Event, Kind }
 import ./lore { Loan, Step }
-import ./things { Thing }
+import ./things { Thing, housework }
 
 pub data Story { events: List<Event> = [] }
 
@@ -46,7 +46,7 @@ pub fn Story.add_flaw(edit self, thing: Thing, text: Str) -> Int {
 // The knitting and the supper are always precious. Once the story is told, one that never came by
 // its keepsake gets its heart on the last step of its making.
 pub fn Story.prize_housework(edit self) {
-  for thing in [Thing.knitting, Thing.supper] {
+  for thing in housework {
     if not @has_keepsake(thing) and @making_ids(thing).last() is some(made) {
       @events[made].treasure = Text(lore.treasure_of(thing).0)
     }

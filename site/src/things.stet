@@ -15,4 +15,7 @@ pub table Thing | label: Str {
   frog          | "Frog"
 }
 
+// These two are always precious.
+pub const housework: List<Thing> = [:knitting, :supper]
+
 pub type Harm = smashed | tangled | toppled | singed | drenched | sooty

@@ -2,7 +2,7 @@
 import ./events { Event, causes_come_first, fallout, stems_from }
 import ./things { Thing }
 import ./undoing {
-  newest_standing, spares_precious, undoes_accidents, undone_after, undone_after_one,
+  newest_standing, spares_making, spares_precious, undoes_accidents, undone_after, undone_after_one,
 }
 
 // `undone` gets an entry each time that an event is undone.
@@ -116,6 +116,13 @@ pub fn Timeline.after(self, rewinds: [Thing]) -> Timeline {
   var later = self
   for thing in rewinds { later.rewind(thing) }
   later
+}
+
+// Whether any step in the thing's making has been undone.
+pub fn Timeline.has_unmade(self, thing: Thing) -> Bool {
+  claim result == not spares_making(@events, @undone, thing)
+
+  @undone.any(id => @events[id].thing == thing and @events[id].kind == :making)
 }
 
 // Whether every accident has been undone.

@@ -20,6 +20,12 @@ test "rewinding past a thing's beginning undoes nothing a second time" {
   expect timeline.latest(:cozy) is none
 }
 
+test "a thing is unmade by losing a step in its making, and by nothing else" {
+  expect not tea_time().after([:cozy]).has_unmade(:cozy)
+  unspun = tea_time().after([:cozy, :cozy, :cozy])
+  expect Thing.all.filter(thing => unspun.has_unmade(thing)) == [:cozy]
+}
+
 test "an event can't depend on itself, on the future or on nothing" {
   first = Event { thing: :cat, kind: :making, causes: [each(-1, 0, 1)] }
   expect Timeline.of([first, Event { thing: :cat, kind: :making }]) is none

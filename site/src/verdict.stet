@@ -14,9 +14,7 @@ pub table Verdict | stars: Int {
 pub fn has_teapot(timeline: Timeline) -> Bool {
   claim result == spares_teapot(timeline.events, timeline.undone)
 
-  not timeline.undone.any(
-    id => timeline.events[id].thing == :teapot and timeline.events[id].kind == :making
-  )
+  not timeline.has_unmade(:teapot)
 }
 
 pub fn judge(timeline: Timeline, rewinds: Int, par: Int) -> Verdict {

@@ -4,7 +4,7 @@ import icons { Icon }
 import ./dealer
 import ./favorite
 import ./game
-import ./inspection
+import ./page_height
 import ./room { Room }
 import ./sound
 import ./speaker { Speaker, WebAudio }
@@ -28,7 +28,7 @@ claim never uses Speaker.ring except [sound.chime]
 view Page() {
   <div
     class="page dark"
-    style.min-height="{inspection.least_page_height}px"
+    style.min-height="{page_height.least}px"
     on.keydown={controls.key_down(event)}
     on.keyup={controls.key_up(event)}
   >

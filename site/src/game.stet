@@ -8,6 +8,7 @@ import ./evenings { Evening }
 import ./favorite { Refusal }
 import ./forecast
 import ./inspection
+import ./page_height
 import ./progress { Progress }
 import ./room { Room }
 import ./round { Round }
@@ -71,7 +72,7 @@ pub fn toggle_favorite(thing: Thing) -> Refusal? {
 fn begin(take fresh: Round) {
   @current = fresh
   @grips.clear()
-  inspection.look_at_thing(:teapot)
+  inspection.open_history(:teapot)
   @rounds_begun += 1
 }
 
@@ -95,8 +96,9 @@ task show_play_on_turning {
     was_sideways = is_sideways()
     while is_sideways() == was_sideways { await Window.wait_for(["resize"]) }
 
-    // This puts away any forecast, which could be pinned over the room.
-    inspection.look_at_thing(inspection.thing)
+    // A forecast could be pinned over the room.
+    inspection.put_forecast_away()
+    page_height.release()
     show_play()
   }
 }
@@ -117,7 +119,7 @@ task show_room_in_address {
 pub fn press(grip: Grip) {
   @grips.push(grip)
   @current.press()
-  inspection.look_away()
+  inspection.put_forecast_away()
   show_play()
 }
 

@@ -3,13 +3,13 @@
 import ../forecast
 import ../game
 import ../inspection
-import ./in_sight { InSight }
+import ./forecast_box { ForecastBox }
 
 pub view Caption() {
   <div class="caption" role="status">
-    <div class.covered={inspection.event_id is not none}><Report/></div>
-    if inspection.event_id is some(id) {
-      <InSight id={id}><Heading id={id}/><Forecast id={id}/></InSight>
+    <div class.covered={inspection.chosen is not none}><Report/></div>
+    if inspection.chosen is some(chosen) {
+      <ForecastBox chosen={chosen}><Heading id={chosen.id}/><Forecast id={chosen.id}/></ForecastBox>
     }
   </div>
 }

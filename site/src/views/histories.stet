@@ -10,6 +10,7 @@ import ../inspection
 import ../lore
 import ../things { Thing }
 import ./beads
+import ./choosing
 
 pub view Histories() {
   <section class="panel histories">
@@ -18,7 +19,7 @@ pub view Histories() {
       aria-label="Histories"
       items={game.room.things}
       selected={inspection.thing}
-      on.select={inspection.look_at_thing(value)}
+      on.select={inspection.open_history(value)}
     >
       view label(thing) { <Portrait thing={thing}/> }
     </tabs.Tabs>
@@ -69,21 +70,10 @@ view Heading(thing: Thing) {
 view Entry(id: Int) {
   live told = game.timeline.events[id]
 
-  // A tap's click is prevented, since it goes to whatever is under the finger by then.
   <li>
-    <button
-      class="plain entry"
-      class.looked-at={inspection.event_id == id}
-      on.pointermove={inspection.pointer_moved(event, @told.thing, id, :line)}
-      on.pointerleave={inspection.pointer_left(event, id)}
-      on.pointerup={inspection.look_at_event(@told.thing, id, :line)}
-      on.touchend.prevent={}
-      on.click={inspection.look_at_event(@told.thing, id, :line)}
-      on.focus={inspection.look_at_event(@told.thing, id, :line)}
-      on.blur={inspection.look_away_from(id)}
-    >
+    <choosing.Line event_id={id} class="plain entry" class.looked-at={inspection.chosen_id == id}>
       <beads.Symbol sort={beads.sort_of(@told)}/>
       if game.timeline.stands(id) { <span>{@told.text}</span> } else { <del>{@told.text}</del> }
-    </button>
+    </choosing.Line>
   </li>
 }

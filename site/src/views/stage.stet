@@ -38,7 +38,7 @@ view Shelf(thing: Thing, place: Int) {
     id="shelf-{thing.name}"
     class.targeted={game.target == thing and game.phase != :over}
     transform="translate({@middle.text()})"
-    on.click={inspection.look_at_thing(thing)}
+    on.click={inspection.open_history(thing)}
   >
     <circle r="92" fill="url(#lamplight)"/>
     <circle class="halo" r="92" fill="url(#spell-light)"/>

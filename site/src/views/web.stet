@@ -4,9 +4,10 @@ import ../forecast
 import ../game
 import ../inspection
 import ../layout
+import ../things { Thing }
 import ../threads { Thread }
 import ./beads
-import ../things { Thing }
+import ./choosing
 
 live points = layout.beads(game.room)
 live all_threads = threads.threads_of(game.room)
@@ -15,7 +16,7 @@ live next_to_go = if game.phase == :over { none } else { game.timeline.latest(ga
 // The events that would come undone with the one that's being looked at, or else with the wand's
 // next.
 live doomed =
-  doomed_with(if inspection.event_id is none { @next_to_go } else { inspection.event_id })
+  doomed_with(if inspection.chosen_id is none { @next_to_go } else { inspection.chosen_id })
 
 fn doomed_with(root: Int?) -> List<Int> {
   id = root else return []
@@ -23,7 +24,7 @@ fn doomed_with(root: Int?) -> List<Int> {
 }
 
 pub view Web() {
-  <g id="web" class.forecasting={inspection.event_id is not none and not @doomed.is_empty()}>
+  <g id="web" class.forecasting={inspection.chosen_id is not none and not @doomed.is_empty()}>
     for thing in game.room.things { <Lane thing={thing}/> }
     for at, thread in @all_threads key at { <Strand thread={thread}/> }
     for at, thread in @all_threads key at { <Arrowhead thread={thread}/> }
@@ -78,26 +79,19 @@ view Dyed(thread: Thread, children: view(), ...g) {
 view Bead(id: Int) {
   live told = game.room.start.events[id]
 
-  // A finger is wider than a bead, and the browser gives its tap to the nearest thing that listens
-  // for clicks. It's otherwise chosen as its line in the history is, which the keyboard can reach.
-  <g
+  <choosing.Bead
+    event_id={id}
     class="bead"
-    role="presentation"
     id="bead-{id}"
     class.undone={not game.timeline.stands(id)}
     class.doomed={@doomed.has(id)}
     class.dear={@told.is_precious()}
     transform="translate({@points[id].text()})"
-    on.pointermove={inspection.pointer_moved(event, @told.thing, id, :bead)}
-    on.pointerleave={inspection.pointer_left(event, id)}
-    on.pointerup={inspection.look_at_event(@told.thing, id, :bead)}
-    on.touchend.prevent={}
-    on.click={inspection.look_at_event(@told.thing, id, :bead)}
   >
     <circle class="reach" r="21"/>
     <circle class="ghost" r="6"/>
     <g class="gem"><beads.Shape sort={beads.sort_of(@told)}/></g>
-  </g>
+  </choosing.Bead>
 }
 
 // A ring closes round the bead that's about to be undone.

@@ -3,24 +3,24 @@
 import page { Rect }
 
 import ../game
-import ../inspection
+import ../inspection { ChosenEvent }
 
 type Spot = caption | top | bottom
 
-pub view InSight(id: Int, children: view()) {
+pub view ForecastBox(chosen: ChosenEvent, children: view()) {
   var spot = Spot.caption
 
   // How tall the box is depends on where it's drawn, so each spot is tried before the next paint.
   fn find_spot() {
     @spot = :caption
     await next_draw()
-    (own, neighbors) = match inspection.handle {
-      :bead => ("#bead-{id}", "#web")
+    (own, neighbors) = match chosen.via {
+      :bead => ("#bead-{chosen.id}", "#web")
       :line => (".looked-at", ".histories")
     }
 
-    (chosen, whole) = (box_of(own), screen())
-    if not chosen.overlaps(whole) { return }
+    (anchor, whole) = (box_of(own), screen())
+    if not anchor.overlaps(whole) { return }
 
     for candidate in Spot.all {
       @spot = candidate
@@ -29,11 +29,11 @@ pub view InSight(id: Int, children: view()) {
     }
 
     // It has to cover something, so it goes as far as it can from what was chosen.
-    @spot = if chosen.y + chosen.height / 2.0 > whole.height / 2.0 { :top } else { :bottom }
+    @spot = if anchor.y + anchor.height / 2.0 > whole.height / 2.0 { :top } else { :bottom }
   }
 
   task stay_in_sight {
-    restart on id, inspection.handle, game.timeline.undone
+    restart on chosen, game.timeline.undone
 
     loop {
       await find_spot()
@@ -43,9 +43,9 @@ pub view InSight(id: Int, children: view()) {
 
   // A finger has no other way to get at what a pinned forecast covers.
   <div
-    class="forecast at-{@spot.name} of-{inspection.handle.name}"
+    class="forecast at-{@spot.name} of-{chosen.via.name}"
     role="presentation"
-    on.click={if @spot != :caption { inspection.look_away() }}
+    on.click={if @spot != :caption { inspection.put_forecast_away() }}
   >
     children()
   </div>

@@ -1,14 +1,13 @@
-// The round that's being played, and the frames that move it on.
-import router
+// The round that's being played, the frames that move it on, and the stars that it earns.
 import storage
 
+import ./address
 import ./choice { Choice, rooms_per_evening }
 import ./dealer
 import ./evenings { Evening }
 import ./favorite { Refusal }
 import ./forecast
 import ./inspection
-import ./page_height
 import ./progress { Progress }
 import ./room { Room }
 import ./round { Round }
@@ -20,14 +19,14 @@ pub type Grip = space | enter | mouse | touch(id: Int)
 live saved = storage.slot("progress", Progress {})
 pub live earned = @saved.value
 
-pub var chosen = opening_choice()
+pub var chosen = address.read_choice(any_room(@earned.first_unmended()))
 
 // The chosen room, with no favorite.
 var dealt = dealer.deal(@chosen.evening, @chosen.number)
 pub var current = new_round(opening_room())
 pub var is_reading_help = false
 var grips: List<Grip> = []
-var rounds_begun = 1
+pub var rounds_begun = 1
 
 // The round changes at every frame. Views that read just these parts are redrawn far less often.
 pub live room = @current.room
@@ -39,14 +38,9 @@ pub live is_held = @current.is_held()
 
 pub live last_rewind = forecast.last_rewind(@room.start, @rewound)
 
-fn opening_choice() -> Choice {
-  usual = any_room(@earned.first_unmended())
-  Choice.read(router.query("evening") else "", router.query("room") else "", usual)
-}
-
 // A favorite that can't be had is left out.
 fn opening_room() -> Room {
-  thing = Thing.from_name(router.query("favorite") else "") else return @dealt
+  thing = address.read_favorite() else return @dealt
   favorite.favor(@dealt, thing) catch _ { @dealt }
 }
 
@@ -76,51 +70,15 @@ fn begin(take fresh: Round) {
   @rounds_begun += 1
 }
 
-// Scrolls just far enough to show the room, the button and the seconds left.
-fn show_play() {
-  if @phase == :over { return }
-  Window.scroll_into_view("controls")
-  Window.scroll_into_view("stage")
-}
-
-task show_play_at_start {
-  restart on @rounds_begun
-
-  await next_draw()
-  show_play()
-}
-
-// A phone's window is also resized as its address bar comes and goes, which mustn't undo a scroll.
-task show_play_on_turning {
-  loop {
-    was_sideways = is_sideways()
-    while is_sideways() == was_sideways { await Window.wait_for(["resize"]) }
-
-    // A forecast could be pinned over the room.
-    inspection.put_forecast_away()
-    page_height.release()
-    show_play()
-  }
-}
-
-fn is_sideways() -> Bool { Window.matches_media("(orientation: landscape)") }
-
-task show_room_in_address {
+task keep_address_true {
   restart on @chosen, @room.favorite
 
-  (evening, number) = (@chosen.evening.name, @chosen.number)
-  if @room.favorite is some(thing) {
-    router.replace("?evening={evening}&room={number}&favorite={thing.name}")
-  } else {
-    router.replace("?evening={evening}&room={number}")
-  }
+  address.write(@chosen, @room.favorite)
 }
 
 pub fn press(grip: Grip) {
   @grips.push(grip)
   @current.press()
-  inspection.put_forecast_away()
-  show_play()
 }
 
 // The spell lasts until the last grip is let go.

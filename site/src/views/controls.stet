@@ -2,6 +2,8 @@
 import icons { Icon }
 
 import ../game
+import ../inspection
+import ../scrolling
 
 pub view HoldButton() {
   // With a handler for moves, the button follows the pointer outside its edges until it's let go.
@@ -19,7 +21,7 @@ pub view HoldButton() {
     on.mouseup={if event.button == 0 { game.release(:mouse) }}
     on.touchend.prevent={}
     on.contextmenu.prevent={}
-    on.keydown.enter.prevent={if not event.repeat { game.press(:enter) }}
+    on.keydown.enter.prevent={if not event.repeat { press(:enter) }}
   >
     <Icon name={icons.rewind}/>
     "Hold to rewind"
@@ -27,10 +29,16 @@ pub view HoldButton() {
   </button>
 }
 
+fn press(grip: game.Grip) {
+  game.press(grip)
+  inspection.put_forecast_away()
+  scrolling.show_play()
+}
+
 fn pointer_down(event: PointerEvent) {
   // Otherwise a tap is followed by a mouseup, as if the mouse had let go.
   if event.touch { event.prevent_default() }
-  if event.button == 0 { game.press(grip_of(event)) }
+  if event.button == 0 { press(grip_of(event)) }
 }
 
 fn grip_of(event: PointerEvent) -> game.Grip {
@@ -41,7 +49,7 @@ fn grip_of(event: PointerEvent) -> game.Grip {
 pub fn key_down(event: KeyEvent) {
   if event.key != " " { return }
   event.prevent_default()
-  if not event.repeat { game.press(:space) }
+  if not event.repeat { press(:space) }
 }
 
 pub fn key_up(event: KeyEvent) {

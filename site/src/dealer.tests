@@ -81,10 +81,10 @@ test "every room follows its recipe, and has a smashed teapot that's precious" {
 
 // The page would hang while dealing from a recipe that could hardly ever be met.
 test "each recipe comes out right at least once in a hundred drafts" {
-  evening = each(Evening.all)
+  recipe = evenings.recipe_for(each(Evening.all))
   var rng = random.new(1), kept = 0
   for _ in 0..1000 {
-    if draft(evening, edit rng) is not none { kept += 1 }
+    if draft(recipe, edit rng) is not none { kept += 1 }
   }
 
   expect kept >= 10

@@ -1,5 +1,6 @@
 // The seven evenings of the apprentice's week, each harder than the last, and the nights after
 // them.
+import ./things { Thing, tea_things }
 
 pub table Evening | label: Str  | title: Str                 | lesson: Str {
   monday          | "Monday"    | "The loose loop"           | "Both accidents began with the cozy. Rewind it by one event, and then let go."
@@ -14,9 +15,15 @@ pub table Evening | label: Str  | title: Str                 | lesson: Str {
   dawn            | "Dawn"      | "False dawn"               | "The forecast that mends the most per rewind is a lure. Plan the whole way before you cast."
 }
 
-// What goes into an evening's rooms.
+const any_guest = Thing.all.filter(thing => not tea_things.has(thing))
+const any_culprit = Thing.all.filter(thing => thing != :teapot)
+
+// What goes into the rooms of an evening or a night.
 pub data Recipe {
   things: Int,
+  // The things that may join the tea things, and those that may get up to mischief.
+  guests: List<Thing> = any_guest,
+  culprits: List<Thing> = any_culprit,
   // The length of each chain of mischief.
   chains: List<Int>,
   accidents: Int,
@@ -33,9 +40,13 @@ pub data Recipe {
   // How many rewinds the shortest plan takes.
   par: Int,
 }
+  // A lure is laid in the last two chains (trouble.stet). The last is two links long: the one flaw
+  // that must go, and the mischief that's the bait.
+  where not has_lure or (must_go == 1 and chains.size >= 2 and chains.last() == 2)
 
+// The week always begins with the cozy snagging the pot.
 pub table recipe_for(evening: Evening) -> Recipe {
-  :monday    => Recipe { things: 5, chains: [1], accidents: 2, early: 3, par: 1 }
+  :monday    => Recipe { things: 5, guests: [:knitting, :boots, :supper], culprits: [:cozy], chains: [1], accidents: 2, early: 3, par: 1 }
   :tuesday   => Recipe { things: 6, chains: [3, 1], accidents: 4, early: 3, par: 2 }
   :wednesday => Recipe { things: 6, chains: [2, 2], accidents: 4, early: 2, burying: 1, par: 3 }
   :thursday  => Recipe { things: 7, chains: [4, 1], accidents: 4, early: 2, lucky: 1, par: 3 }

@@ -15,6 +15,9 @@ pub table Thing | label: Str {
   frog          | "Frog"
 }
 
+// These two are in every room, and the rest are guests.
+pub const tea_things: List<Thing> = [:teapot, :cozy]
+
 // These two are always precious.
 pub const housework: List<Thing> = [:knitting, :supper]
 

@@ -79,7 +79,7 @@ pub fn between(earlier: Timeline, later: Timeline, rewinds: Int) -> Outcome {
     undone,
     accidents: undone.count(id => later.events[id].is_accident()),
     treasures: undone.filter_map(id => later.events[id].treasure),
-    unmade: Thing.all.filter(thing => later.has_unmade(thing)),
+    unmade: later.unmade(),
   }
 }
 

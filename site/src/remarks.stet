@@ -28,7 +28,8 @@ pub fn explanation(played: Round) -> Text {
 
 // The things that have any making undone, from left to right.
 fn unmade_things(played: Round) -> List<Thing> {
-  played.room.things.filter(thing => played.timeline.has_unmade(thing))
+  unmade = played.timeline.unmade()
+  played.room.things.filter(thing => unmade.has(thing))
 }
 
 pub fn to_make_again(played: Round) -> Text? {

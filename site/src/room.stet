@@ -90,7 +90,7 @@ pub fn Room.of(
   if not plan.all(thing => things.has(thing)) { return none }
   end = start.after(plan)
   if not (end.is_mended() and end.is_unspoiled() and has_teapot(end)) { return none }
-  if housework.any(thing => end.has_unmade(thing)) { return none }
+  if end.unmade().any(thing => housework.has(thing)) { return none }
   Room { things, start, plan, favorite }
 }
 

@@ -118,11 +118,13 @@ pub fn Timeline.after(self, rewinds: [Thing]) -> Timeline {
   later
 }
 
-// Whether any step in the thing's making has been undone.
-pub fn Timeline.has_unmade(self, thing: Thing) -> Bool {
-  claim result == not spares_making(@events, @undone, thing)
+// The things that have had any step in their making undone, once for each such step.
+pub fn Timeline.unmade(self) -> List<Thing> {
+  claim every thing: Thing {
+    result.has(thing) == not spares_making(@events, @undone, thing)
+  }
 
-  @undone.any(id => @events[id].thing == thing and @events[id].kind == :making)
+  @undone.filter(id => @events[id].kind == :making).map(id => @events[id].thing)
 }
 
 // Whether every accident has been undone.

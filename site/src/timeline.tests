@@ -21,9 +21,8 @@ test "rewinding past a thing's beginning undoes nothing a second time" {
 }
 
 test "a thing is unmade by losing a step in its making, and by nothing else" {
-  expect not tea_time().after([:cozy]).has_unmade(:cozy)
-  unspun = tea_time().after([:cozy, :cozy, :cozy])
-  expect Thing.all.filter(thing => unspun.has_unmade(thing)) == [:cozy]
+  expect tea_time().after([:cozy]).unmade() == []
+  expect tea_time().after([:cozy, :cozy, :cozy]).unmade() == [:cozy, :cozy]
 }
 
 test "an event can't depend on itself, on the future or on nothing" {

@@ -14,7 +14,7 @@ pub table Verdict | stars: Int {
 pub fn has_teapot(timeline: Timeline) -> Bool {
   claim result == spares_teapot(timeline.events, timeline.undone)
 
-  not timeline.has_unmade(:teapot)
+  not timeline.unmade().has(:teapot)
 }
 
 pub fn judge(timeline: Timeline, rewinds: Int, par: Int) -> Verdict {

@@ -1,6 +1,6 @@
 // Where everything stands in the picture. The things fan out around the apprentice's hand, and each
 // one's events are strung toward the wand like beads, with the newest nearest to it.
-import ./events { Event }
+import ./events
 import ./room { Room }
 
 pub const width = 1000
@@ -38,14 +38,6 @@ pub fn reach(degrees: F64) -> F64 {
 pub fn thing_at(place: Int, places: Int) -> Point {
   degrees = angle_at(F64(place) + 0.5, places)
   from_hand(degrees, reach(degrees))
-}
-
-// How far an event's bead reaches from its middle, as views/beads.stet draws it.
-pub fn bead_radius(event: Event) -> F64 {
-  if event.is_precious() { return 17.5 }
-  if event.is_accident() { return 19.5 }
-  if event.is_flaw { return 16.0 }
-  if event.kind == :mischief { 15.0 } else { 10.0 }
 }
 
 // The middle of each event's bead, by its id.

@@ -1,6 +1,7 @@
 // The threads that run from an event to the events of other things that depended on it.
 import ./layout { Point }
 import ./room { Room }
+import ./sorts { Sort }
 
 // How far a thread may bow to either side, as a share of its length. The straighter come first.
 const bows = [0.0, 0.12, -0.12, 0.2, -0.2, 0.28, -0.28, 0.36, -0.36, 0.45, -0.45, 0.56, -0.56]
@@ -46,10 +47,8 @@ pub type Thread {
 pub fn threads_of(room: Room) -> List<Thread> {
   past = room.start.events
   middles = layout.beads(room)
-  beads = List.filled_by(past.size, id => Disc {
-    middle: middles[id],
-    radius: layout.bead_radius(past[id]),
-  })
+  beads =
+    List.filled_by(past.size, id => Disc { middle: middles[id], radius: Sort.of(past[id]).radius })
 
   var threads = List<Thread>()
   for effect, event in past {

@@ -2,7 +2,6 @@ import ./dealer
 import ./evenings { Evening }
 import ./favorite
 import ./things { Thing }
-import ./views/beads { Sort, sort_of }
 
 const row =
   List.filled_by(3, n => Disc { middle: Point { x: 100.0 * F64(n), y: 0.0 }, radius: 15.0 })
@@ -63,7 +62,7 @@ fn touched(room: Room, thread: Thread, points: [Point], reach: F64) -> List<Text
   for id, middle in layout.beads(room) {
     if id == thread.cause or id == thread.effect { continue }
     event = room.start.events[id]
-    needed = reach_of(sort_of(event)) + reach + 1.0
+    needed = reach_of(Sort.of(event)) + reach + 1.0
     if points.any(point => point.distance_to(middle) < needed) { found.push(event.text) }
   }
 
@@ -97,7 +96,7 @@ fn fault_in(room: Room, thread: Thread) -> Text? {
     (thread.cause, drawn[0]),
     (thread.effect, drawn[drawn.size - 1].reversed()),
   ] {
-    rim = reach_of(sort_of(room.start.events[id]))
+    rim = reach_of(Sort.of(room.start.events[id]))
     if stroke[0].distance_to(middles[id]) > 0.1 { return "misses its own bead" }
     if stroke.all(point => point.distance_to(middles[id]) < rim + 3.0) {
       return "hides under its own bead"

@@ -1,16 +1,7 @@
 // Events, drawn as beads. Each sort has a shape of its own, as well as a color.
-import ../events { Event }
+import ../sorts { Sort }
 
-pub type Sort = making | flaw | mischief | accident | precious
-
-pub fn sort_of(event: Event) -> Sort {
-  if event.is_precious() { return :precious }
-  if event.is_accident() { return :accident }
-  if event.is_flaw { return :flaw }
-  if event.kind == :mischief { :mischief } else { :making }
-}
-
-// Threads keep clear of these by `layout.bead_radius`, which has to cover each of them.
+// Threads keep clear of these by their sort's `radius`.
 pub view Shape(sort: Sort) {
   <g class="shape {sort.name}">
     match sort {

@@ -8,6 +8,7 @@ import ../favorite { Refusal }
 import ../game
 import ../inspection
 import ../lore
+import ../sorts { Sort }
 import ../things { Thing }
 import ./beads
 import ./choosing
@@ -72,7 +73,7 @@ view Entry(id: Int) {
 
   <li>
     <choosing.Line event_id={id} class="plain entry" class.looked-at={inspection.chosen_id == id}>
-      <beads.Symbol sort={beads.sort_of(@told)}/>
+      <beads.Symbol sort={Sort.of(@told)}/>
       if game.timeline.stands(id) { <span>{@told.text}</span> } else { <del>{@told.text}</del> }
     </choosing.Line>
   </li>

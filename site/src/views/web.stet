@@ -4,6 +4,7 @@ import ../forecast
 import ../game
 import ../inspection
 import ../layout
+import ../sorts { Sort }
 import ../things { Thing }
 import ../threads { Thread }
 import ./beads
@@ -90,7 +91,7 @@ view Bead(id: Int) {
   >
     <circle class="reach" r="21"/>
     <circle class="ghost" r="6"/>
-    <g class="gem"><beads.Shape sort={beads.sort_of(@told)}/></g>
+    <g class="gem"><beads.Shape sort={Sort.of(@told)}/></g>
   </choosing.Bead>
 }
 

@@ -79,14 +79,14 @@ fn pick_onlooker(story: Story, cast: Cast, hazard: Hazard, edit rng: Rng) -> Thi
 
 // Returns none unless the story is the puzzle that the recipe asks for.
 fn room_for(take story: Story, things: [Thing], recipe: Recipe) -> Room? {
-  unprized = try Timeline.of(story.events)
-  story.prize_housework()
+  before_hearts = try Timeline.of(story.events)
+  story.give_housework_hearts()
   start = try Timeline.of(story.events)
   if not has_right_flaws(start.events, recipe) { return none }
 
   // A shortcut through the knitting or the supper rules a story out too. Looking for one after they
   // have their hearts would let other stories through, and so change the rooms that addresses open.
-  if solver.shortest_plan(unprized, things, recipe.par - 1) is not none { return none }
+  if solver.shortest_plan(before_hearts, things, recipe.par - 1) is not none { return none }
 
   plan = try solver.shortest_plan(start, things, recipe.par)
   if plan.size < recipe.par { return none }

@@ -59,7 +59,7 @@ test "on Monday the cozy snags the pot, and its wool is behind the laces, the kn
   expect start.events.any(event => event.text == "Snagged and smashed by the cozy's loose loop")
 
   unspun = start.after([:cozy; 6])
-  lost = unspun.undone.filter_map(id => unspun.events[id].treasure)
+  lost = unspun.undone.filter_map(id => unspun.events[id].heart)
   expect lost.sorted() == ["the knitting", "the shoelaces", "the supper"]
 }
 
@@ -74,7 +74,7 @@ test "every room follows its recipe, and has a smashed teapot that's precious" {
     expect past.count(event => event.kind == :keepsake)
       == recipe.early + recipe.burying + recipe.lucky + recipe.must_go + recipe.must_stay
     expect past.any(event => event.thing == :teapot and event.kind == :accident(:smashed))
-    expect past.any(event => event.treasure == "the teapot")
+    expect past.any(event => event.heart == "the teapot")
     expect room.things.all(thing => 2 <= events.history_of(past, thing).size <= 6)
   }
 }

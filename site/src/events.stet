@@ -12,14 +12,14 @@ pub data Event {
   text: Text = "",
   // The ids of the events that this one depended on directly.
   causes: List<Int> = [],
-  // An event is marked as precious by naming what would be lost with it, such as "the shoelaces".
-  treasure: Text? = none,
+  // An event is precious if it has a heart, which names what would be lost: "the shoelaces".
+  heart: Text? = none,
   // A flaw is a step in a thing's making that went wrong.
   is_flaw: Bool = false,
 }
 
 pub fn Event.is_accident(self) -> Bool { @kind is :accident(_) }
-pub fn Event.is_precious(self) -> Bool { @treasure is not none }
+pub fn Event.is_precious(self) -> Bool { @heart is not none }
 
 pub fn ids_where(events: [Event], is_wanted: fn(Event) -> Bool) -> List<Int> {
   var ids = List<Int>()

@@ -1,4 +1,4 @@
-// The one thing that the player may mark as too dear to lose.
+// The one thing that the player may give a heart to.
 import ./events { Event }
 import ./room { Room }
 import ./round { Round }
@@ -65,7 +65,7 @@ pub fn favor(dealt: Room, thing: Thing) -> Room {
   // A thing with a heart or a flaw is refused. Any other that was made here is refused only if no
   // round could spare its heart.
   spec is_plain = every event in past {
-    if event.thing == thing { event.treasure is none and not event.is_flaw }
+    if event.thing == thing { event.heart is none and not event.is_flaw }
   }
 
   claim if not is_plain { fails }
@@ -85,7 +85,7 @@ pub fn favor(dealt: Room, thing: Thing) -> Room {
   if events.any(event => event.thing == thing and event.is_precious()) { fail Refusal.has_heart }
   if events.any(event => event.thing == thing and event.is_flaw) { fail Refusal.has_flaw }
 
-  events[made].treasure = "the {thing.name}"
+  events[made].heart = "the {thing.name}"
   start = Timeline.of(events) else panic("no cause has changed")
 
   // Each rewind undoes an event, so no round is longer than this.
@@ -99,7 +99,7 @@ spec fn gains_heart(before: [Event], thing: Thing, now: [Event]) -> Bool {
   now.size == before.size and any made in 0..before.size {
     before[made].thing == thing
       and before[made].kind == :making
-      and now[made] == Event { ..before[made], treasure: "the {thing.name}" }
+      and now[made] == Event { ..before[made], heart: "the {thing.name}" }
       and (every id in 0..before.size { id == made or now[id] == before[id] })
       and (every id in made + 1..before.size {
         before[id].thing != thing or before[id].kind != :making

@@ -7,8 +7,7 @@ test "the last step in the favorite's making gets a heart that's named for it" {
   dealt = dealer.deal(:monday, 1)
   room = favor(dealt, :cozy)
   changed = room.start.events.filter(event => not dealt.start.events.has(event))
-  expect changed.map(event => (event.text, event.treasure))
-    == [("Sewn into a tea cozy", "the cozy")]
+  expect changed.map(event => (event.text, event.heart)) == [("Sewn into a tea cozy", "the cozy")]
   expect room.favorite == :cozy and room.plan == [:cozy]
 }
 

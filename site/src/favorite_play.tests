@@ -221,7 +221,7 @@ test "unmaking more of a favorite that's lost isn't called losing nothing precio
   tab.hover(css(".histories li:last-child .entry"))
   expect tab.texts(css(".caption p"))[1].ends_with("losing nothing precious.")
 
-  while tab.count(css("#treasures del")) == 0 { rewind(tab, "Owl") }
+  while tab.count(css("#hearts del")) == 0 { rewind(tab, "Owl") }
   tab.click(role(:tab, "Owl"))
   expect forecast_for(tab, "Hatched, kept warm in the cozy's stripes")
     == "1 rewind would undo 1 event, mending nothing and losing nothing else precious."

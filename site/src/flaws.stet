@@ -14,10 +14,10 @@ pub spec fn stems_quietly(past: [Event], id: Int, root: Int) -> Bool {
 }
 
 pub spec fn is_shared(past: [Event], step: Int) -> Bool {
-  0 <= step < past.size and any heart in 0..past.size {
-    past[heart].treasure is not none
-      and past[heart].thing != past[step].thing
-      and stems_quietly(past, heart, step)
+  0 <= step < past.size and any id in 0..past.size {
+    past[id].heart is not none
+      and past[id].thing != past[step].thing
+      and stems_quietly(past, id, step)
   }
 }
 
@@ -45,7 +45,7 @@ pub spec fn has_fair_flaws(past: [Event]) -> Bool {
       past[flaw].kind == :making
         and (every id in 0..past.size {
           if past[id].thing == past[flaw].thing {
-            past[id].treasure is none and (id == flaw or not past[id].is_flaw)
+            past[id].heart is none and (id == flaw or not past[id].is_flaw)
           }
         })
         and (is_shared(past, flaw) or (must_go(past, flaw) and follows_shared_step(past, flaw)))
@@ -99,7 +99,9 @@ fn can_be_spared(past: [Event], flaw: Int) -> Bool {
   var guarded = List<Thing>(), within_reach = List<Int>()
   for root, event in reverse past {
     invariant every thing in guarded {
-      any later in root..past.size { past[later].thing == thing and is_dear(past, flaw, later) }
+      any later in root..past.size {
+        past[later].thing == thing and is_off_limits(past, flaw, later)
+      }
     }
 
     invariant every later in root..past.size {
@@ -133,16 +135,16 @@ fn can_be_spared(past: [Event], flaw: Int) -> Bool {
 }
 
 // Undoing this event would undo the flaw or a heart.
-spec fn is_dear(past: [Event], flaw: Int, root: Int) -> Bool {
+spec fn is_off_limits(past: [Event], flaw: Int, root: Int) -> Bool {
   any id in 0..past.size {
-    stems_from(past, id, root) and (id == flaw or past[id].treasure is not none)
+    stems_from(past, id, root) and (id == flaw or past[id].heart is not none)
   }
 }
 
-// This event is dear, or lies behind one of the same thing's that is.
+// This event is off limits, or lies behind one of the same thing's that is.
 spec fn is_guarded(past: [Event], flaw: Int, root: Int) -> Bool {
   0 <= root and any later in root..past.size {
-    past[later].thing == past[root].thing and is_dear(past, flaw, later)
+    past[later].thing == past[root].thing and is_off_limits(past, flaw, later)
   }
 }
 
@@ -166,10 +168,12 @@ proof fn strikes_nothing_guarded(past: [Event], flaw: Int, rewinds: [Thing]) {
   struck = newest_standing(past, before, thing) else return
   if not spares_precious(past, end) or end.has(flaw) { return }
   prove spares_precious(past, before) and not before.has(flaw)
-  prove not is_dear(past, flaw, struck)
+  prove not is_off_limits(past, flaw, struck)
   prove every later in 0..past.size {
     every root in 0..past.size {
-      if stems_from(past, later, root) and is_dear(past, flaw, later) { is_dear(past, flaw, root) }
+      if stems_from(past, later, root) and is_off_limits(past, flaw, later) {
+        is_off_limits(past, flaw, root)
+      }
     }
   } by {
     prove every id in 0..past.size {

@@ -12,10 +12,10 @@ fn dropped_stitch() -> List<Event> {
   [
     Event { thing: :cozy, kind: :making },
     Event { thing: :cozy, kind: :making, causes: [spun], is_flaw: true },
-    Event { thing: :teapot, kind: :making, treasure: "the teapot" },
+    Event { thing: :teapot, kind: :making, heart: "the teapot" },
     Event { thing: :teapot, kind: :accident(:smashed), causes: [fired, knitted] },
-    Event { thing: :teapot, kind: :keepsake, causes: [fired], treasure: "the dormouse" },
-    Event { thing: :boots, kind: :keepsake, causes: [spun], treasure: "the shoelaces" },
+    Event { thing: :teapot, kind: :keepsake, causes: [fired], heart: "the dormouse" },
+    Event { thing: :boots, kind: :keepsake, causes: [spun], heart: "the shoelaces" },
   ]
 }
 
@@ -60,7 +60,7 @@ test "a step isn't shared by a heart that came of mischief, or by a heart of its
 test "a flawed thing may have no heart and no second flaw, and only a making can be flawed" {
   var past = dropped_stitch()
   match each(0..3) {
-    0 => past[spun].treasure = "the wool"
+    0 => past[spun].heart = "the wool"
     1 => past[spun].is_flaw = true
     else => past[knitted].kind = :mischief
   }

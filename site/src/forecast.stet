@@ -12,16 +12,16 @@ pub data Outcome {
   // The events that come undone, starting with the first that the wand strikes.
   undone: List<Int>,
   accidents: Int,
-  treasures: List<Text>,
+  hearts: List<Text>,
   // The things that are unmade by the end, perhaps from earlier.
   unmade: List<Thing>,
 }
 
-// It counts every accident, and names every treasure, among the events that it lists.
+// It counts every accident, and names every heart, among the events that it lists.
 spec fn adds_up(outcome: Outcome, past: [Event]) -> Bool {
   (every id in outcome.undone { 0 <= id < past.size })
     and outcome.accidents == outcome.undone.count(id => past[id].kind is :accident(_))
-    and outcome.treasures == outcome.undone.filter_map(id => past[id].treasure)
+    and outcome.hearts == outcome.undone.filter_map(id => past[id].heart)
 }
 
 spec fn undone_by_holding(timeline: Timeline, thing: Thing, rewinds: Int) -> [Int] {
@@ -66,9 +66,8 @@ pub fn last_rewind(start: Timeline, rewound: [Thing]) -> Outcome? {
 }
 
 pub fn between(earlier: Timeline, later: Timeline, rewinds: Int) -> Outcome {
-  // It names no treasure just when no heart is among its events.
-  claim result.treasures.is_empty()
-    == (every id in result.undone { later.events[id].treasure is none })
+  // It names no heart just when none of its events is precious.
+  claim result.hearts.is_empty() == (every id in result.undone { later.events[id].heart is none })
   claim every thing: Thing {
     result.unmade.has(thing) == not spares_making(later.events, later.undone, thing)
   }
@@ -78,7 +77,7 @@ pub fn between(earlier: Timeline, later: Timeline, rewinds: Int) -> Outcome {
     rewinds,
     undone,
     accidents: undone.count(id => later.events[id].is_accident()),
-    treasures: undone.filter_map(id => later.events[id].treasure),
+    hearts: undone.filter_map(id => later.events[id].heart),
     unmade: later.unmade(),
   }
 }
@@ -88,6 +87,6 @@ pub fn Outcome.summary(self, room: Room) -> Text {
   mended = if @accidents == 0 { "nothing" } else { @accidents.with_noun("accident", "accidents") }
   has_cost_already = @unmade.any(thing => must_stay_made(thing, room.favorite))
   no_heart = if has_cost_already { "nothing else precious" } else { "nothing precious" }
-  lost = if @treasures.is_empty() { no_heart } else { words.listed(@treasures) }
+  lost = if @hearts.is_empty() { no_heart } else { words.listed(@hearts) }
   "{@undone.size.with_noun("event", "events")}, mending {mended} and losing {lost}"
 }

@@ -48,6 +48,6 @@ test "nobody who unmakes the knitting, the supper or the favorite is told that n
 
     expect last_rewind(room.start, rewound) == foretold
     expect foretold.summary(room).contains("nothing precious")
-      == (foretold.treasures.is_empty() and not has_unmade_precious(room, now))
+      == (foretold.hearts.is_empty() and not has_unmade_precious(room, now))
   }
 }

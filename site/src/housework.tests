@@ -9,7 +9,7 @@ const lost_supper = "1 of 3 stars. Mended, at a price. You lost the supper."
 
 test "turning the supper into a pumpkin earns one star, and sparing it earns three" {
   tab = open_room(:thursday, 173)
-  expect tab.texts(css("#treasures li"))
+  expect tab.texts(css("#hearts li"))
     == ["the teapot", "the supper", "your homework", "the knitting", "the dormouse"]
   rewind(tab, "Supper", count: 3)
   expect result_of(tab) == lost_supper
@@ -39,7 +39,7 @@ test "knitting with no scarf has a heart, and the round goes on once that's lost
   expect tab.count(css(".entry.looked-at .precious")) == 1
 
   rewind(tab, "Knitting", count: 3)
-  expect tab.texts(css("#treasures del")) == ["the knitting"]
+  expect tab.texts(css("#hearts del")) == ["the knitting"]
   expect tab.is_visible("Hold to rewind")
 }
 

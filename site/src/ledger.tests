@@ -7,12 +7,12 @@ with test_tabs
 test "the ledger strikes out what's mended and what's lost, and counts rewinds" {
   tab = open_room(:monday, 1)
   expect tab.texts(css("#accidents span")) == ["smashed teapot", "tangled supper"]
-  expect tab.texts(css("#treasures span"))
+  expect tab.texts(css("#hearts span"))
     == ["the teapot", "the supper", "the knitting", "the shoelaces"]
 
   rewind(tab, "Supper", count: 2)
   expect tab.texts(css("#accidents del")) == ["tangled supper"]
-  expect tab.texts(css("#treasures del")) == ["the supper"]
+  expect tab.texts(css("#hearts del")) == ["the supper"]
   expect tab.texts(css(".rewinds")) == ["2 rewinds, par 1"]
 }
 

@@ -109,20 +109,36 @@ pub fn keepsake_of(thing: Thing) -> Step {
   }
 }
 
-// The keepsake's name, and how it's told when it was a happy result of some mischief.
-pub table treasure_of(thing: Thing) -> (Str, Str) {
-  :teapot     => ("the dormouse", "Sheltered a dormouse, who was fleeing")
-  :cozy       => ("the bobble", "Got back its bobble, dislodged by")
-  :knitting   => ("the knitting", "Became Gran's scarf, in a pattern inspired by")
-  :boots      => ("the shoelaces", "Got back their lost shoelaces, thanks to")
-  :candle     => ("the moth", "Made friends with a moth, woken by")
-  :supper     => ("the supper", "Got its dumplings, tipped in by")
-  :cat        => ("the kitten", "Found her lost kitten, flushed out by")
-  :owl        => ("your letter", "Remembered your letter from home, thanks to")
-  :spellbook  => ("your homework", "Fell open at the answer to your homework, thanks to")
-  :broom      => ("the rosette", "Won a rosette for dodging")
-  :moonflower => ("the bloom", "Burst into bloom, woken by")
-  :frog       => ("the crown", "Found his lost crown, uncovered by")
+// What's lost with the heart on a thing's keepsake.
+pub table heart_of(thing: Thing) -> Str {
+  :teapot     => "the dormouse"
+  :cozy       => "the bobble"
+  :knitting   => "the knitting"
+  :boots      => "the shoelaces"
+  :candle     => "the moth"
+  :supper     => "the supper"
+  :cat        => "the kitten"
+  :owl        => "your letter"
+  :spellbook  => "your homework"
+  :broom      => "the rosette"
+  :moonflower => "the bloom"
+  :frog       => "the crown"
+}
+
+// How a keepsake is told when it came of some mischief, whose name follows.
+pub table lucky_keepsake_of(thing: Thing) -> Str {
+  :teapot     => "Sheltered a dormouse, who was fleeing"
+  :cozy       => "Got back its bobble, dislodged by"
+  :knitting   => "Became Gran's scarf, in a pattern inspired by"
+  :boots      => "Got back their lost shoelaces, thanks to"
+  :candle     => "Made friends with a moth, woken by"
+  :supper     => "Got its dumplings, tipped in by"
+  :cat        => "Found her lost kitten, flushed out by"
+  :owl        => "Remembered your letter from home, thanks to"
+  :spellbook  => "Fell open at the answer to your homework, thanks to"
+  :broom      => "Won a rosette for dodging"
+  :moonflower => "Burst into bloom, woken by"
+  :frog       => "Found his lost crown, uncovered by"
 }
 
 // At night, the keepsake of an `heir` can have one of these debts in place of its usual one.

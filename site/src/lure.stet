@@ -12,7 +12,7 @@ fn best_looking(start: Timeline) -> List<Opening> {
   var safe = List<Opening>()
   for id, event in start.events {
     outcome = forecast.rewinding_to(start, id)
-    if outcome.treasures.is_empty() {
+    if outcome.hearts.is_empty() {
       safe.push(Opening {
         thing: event.thing,
         rewinds: outcome.rewinds,

@@ -95,6 +95,6 @@ pub fn Hazard.harm(self, edit story: Story, victim: Thing) {
 
 // Some good comes of the mischief, which can then no longer be undone without a loss.
 pub fn Hazard.bless(self, edit story: Story, thing: Thing) {
-  (_, telling) = lore.treasure_of(thing)
+  telling = lore.lucky_keepsake_of(thing)
   _ = story.add(thing, :keepsake, Step { text: "{telling} {@antic.name}" }, cause: @id)
 }

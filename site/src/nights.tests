@@ -21,7 +21,7 @@ fn set_of(past: [Event], is_member: fn(Event) -> Bool) -> Int {
   set
 }
 
-fn hearts(past: [Event]) -> Int { set_of(past, event => event.treasure is not none) }
+fn hearts(past: [Event]) -> Int { set_of(past, event => event.heart is not none) }
 fn accidents(past: [Event]) -> Int { set_of(past, event => event.kind is :accident(_)) }
 
 // The root, and what depends on it by way of the `passable` events alone.
@@ -191,7 +191,7 @@ test "the week has no flaws" {
 fn with_heart(take past: List<Event>, thing: Thing) -> List<Event> {
   for id in reverse 0..past.size {
     if past[id].thing == thing and past[id].kind == :making {
-      past[id].treasure = "the {thing.name}"
+      past[id].heart = "the {thing.name}"
       break
     }
   }

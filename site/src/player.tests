@@ -85,4 +85,4 @@ pub fn follow_answer(tab: BrowserTab) {
 }
 
 // What's listed under Spare.
-pub fn hearts(tab: BrowserTab) -> List<Text> { tab.texts(css("#treasures li")) }
+pub fn hearts(tab: BrowserTab) -> List<Text> { tab.texts(css("#hearts li")) }

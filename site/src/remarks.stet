@@ -20,7 +20,7 @@ pub fn explanation(played: Round) -> Text {
   match played.verdict() {
     :no_teapot => "It isn't broken any more, but it's only clay."
     :caught => "Time ran out with {accidents_left(played).with_noun("accident", "accidents")} left."
-    :costly => "You lost {words.listed(outcome(played).treasures)}."
+    :costly => "You lost {words.listed(outcome(played).hearts)}."
     :tidy => "That took {rewinds}. It can be done in {played.room.plan.size}."
     :perfect => "That took {rewinds}, and can't be done in fewer."
   }
@@ -47,7 +47,7 @@ pub fn wizards_greeting(played: Round) -> Text {
   match played.verdict() {
     :no_teapot => "Why is there wet clay where my teapot used to be?"
     :caught => "Put. The wand. Down."
-    :costly => "Lovely tea. But whatever became of {outcome(played).treasures[0]}?"
+    :costly => "Lovely tea. But whatever became of {outcome(played).hearts[0]}?"
     :tidy => "All in order. Though it does smell of last Tuesday in here."
     :perfect => "A quiet evening, I see. Put the kettle on, would you?"
   }

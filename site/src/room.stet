@@ -15,8 +15,11 @@ pub type Room {
 }
   claim @things.size > 0 and @start.undone.is_empty()
   claim is_shelved(@things, @start.events) and has_stakes(@start.events)
-  claim prizes(@start.events, :knitting) and prizes(@start.events, :supper)
-  claim if @favorite is some(thing) { @things.has(thing) and prizes(@start.events, thing) }
+  claim has_precious_making(@start.events, :knitting)
+    and has_precious_making(@start.events, :supper)
+  claim if @favorite is some(thing) {
+    @things.has(thing) and has_precious_making(@start.events, thing)
+  }
   claim has_fair_flaws(@start.events)
   // Every room can be mended without touching the events marked as precious.
   claim puts_right(@start.events, [], @plan)
@@ -39,17 +42,17 @@ pub spec fn is_shelved(things: [Thing], past: [Event]) -> Bool {
 // There's a smashed teapot to mend, and something precious to spare.
 pub spec fn has_stakes(past: [Event]) -> Bool {
   (any event in past { event.thing == :teapot and event.kind == :accident(:smashed) })
-    and (any event in past { event.treasure is not none })
+    and (any event in past { event.heart is not none })
 }
 
 // Each step in the making of the thing has that thing's heart, or leads to it.
-pub spec fn prizes(past: [Event], thing: Thing) -> Bool {
+pub spec fn has_precious_making(past: [Event], thing: Thing) -> Bool {
   every step in 0..past.size {
     if past[step].thing == thing and past[step].kind == :making {
-      any heart in 0..past.size {
-        past[heart].thing == past[step].thing
-          and past[heart].treasure is not none
-          and stems_from(past, heart, step)
+      any id in 0..past.size {
+        past[id].thing == past[step].thing
+          and past[id].heart is not none
+          and stems_from(past, id, step)
       }
     }
   }
@@ -82,8 +85,8 @@ pub fn Room.of(
 
   if favorite is some(thing) and not things.has(thing) { return none }
   for step, event in past {
-    is_prized = event.kind == :making and must_stay_made(event.thing, favorite)
-    if is_prized and not leads_to_own_heart(past, step) { return none }
+    needs_heart = event.kind == :making and must_stay_made(event.thing, favorite)
+    if needs_heart and not leads_to_own_heart(past, step) { return none }
   }
 
   if not flaws.are_fair(past) { return none }

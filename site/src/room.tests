@@ -31,7 +31,7 @@ test "it's the teapot that has to be smashed" {
 }
 
 test "a room with nothing precious is refused" {
-  expect room_with(tea_time().events.map(event => Event { ..event, treasure: none })) is none
+  expect room_with(tea_time().events.map(event => Event { ..event, heart: none })) is none
 }
 
 test "the shelves hold each thing that has a history, once, and nothing else" {
@@ -43,29 +43,29 @@ test "the shelves hold each thing that has a history, once, and nothing else" {
 
 test "a plan may not unmake the teapot, even if that wasn't marked as precious" {
   var past = copy tea_time().events
-  for id in [glazed, dormouse] { past[id].treasure = none }
+  for id in [glazed, dormouse] { past[id].heart = none }
   expect room_with(past, plan: [:cozy, :teapot]) is not none
   expect room_with(past, plan: [:cozy, :teapot, :teapot]) is none
 }
 
 test "each step in making the knitting or the supper has to lead to a heart of its own" {
   thing = each(Thing.knitting, Thing.supper)
-  (heart, is_accepted) = each((8, false), (9, true), (10, false))
+  (id, is_accepted) = each((8, false), (9, true), (10, false))
   var past = tea_time().events + [
     Event { thing, kind: :making },
     Event { thing, kind: :making, causes: [8] },
     Event { thing: :boots, kind: :keepsake, causes: [9] },
   ]
-  past[heart].treasure = "it"
+  past[id].heart = "it"
   start = Timeline.of(past) else panic("each cause is an earlier id")
   expect (Room.of(shelf + [thing], start, [:cozy]) is not none) == is_accepted
 }
 
 test "a favorite has to be in the room, and each step in its making has to lead to its own heart" {
   expect Room.of(shelf, tea_time(), [:cozy], favorite: :cat) is none
-  (heart, is_accepted) = each((spun, false), (sewn, true), (laced, false))
+  (id, is_accepted) = each((spun, false), (sewn, true), (laced, false))
   var past = copy tea_time().events
-  past[heart].treasure = "it"
+  past[id].heart = "it"
   start = Timeline.of(past) else panic("the causes are the sample's")
   expect (Room.of(shelf, start, [:cozy], favorite: :cozy) is not none) == is_accepted
 }

@@ -17,12 +17,12 @@ pub fn tea_time() -> Timeline {
   Timeline.of([
     Event { thing: :cozy, kind: :making },
     Event { thing: :cozy, kind: :making, causes: [spun] },
-    Event { thing: :boots, kind: :keepsake, causes: [spun], treasure: "the shoelaces" },
-    Event { thing: :teapot, kind: :making, treasure: "the teapot" },
+    Event { thing: :boots, kind: :keepsake, causes: [spun], heart: "the shoelaces" },
+    Event { thing: :teapot, kind: :making, heart: "the teapot" },
     Event { thing: :cozy, kind: :mischief, causes: [sewn] },
     Event { thing: :teapot, kind: :accident(:smashed), causes: [glazed, loosened] },
     Event { thing: :boots, kind: :accident(:tangled), causes: [loosened] },
-    Event { thing: :teapot, kind: :keepsake, causes: [glazed], treasure: "the dormouse" },
+    Event { thing: :teapot, kind: :keepsake, causes: [glazed], heart: "the dormouse" },
   ]) else panic("the sample's causes come first")
 }
 

@@ -29,7 +29,7 @@ test "no plan is shorter than the one found" (drafts: [(u8, u8, u8?); 9]) {
     if sort % 3 == 0 {
       event.kind = :accident(:singed)
     } else if sort % 7 == 1 {
-      event.treasure = "it"
+      event.heart = "it"
     }
 
     if cause is some(pick) and events.size > 0 { event.causes.push(Int(pick) % events.size) }

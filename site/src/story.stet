@@ -14,7 +14,7 @@ pub fn Story.new(cast: [Thing]) -> Story {
   }
 
   // Turning the teapot back into clay does away with the smash, but is no way to mend it.
-  if story.making_ids(:teapot).last() is some(fired) { story.events[fired].treasure = "the teapot" }
+  if story.making_ids(:teapot).last() is some(fired) { story.events[fired].heart = "the teapot" }
   story
 }
 
@@ -45,10 +45,10 @@ pub fn Story.add_flaw(edit self, thing: Thing, text: Str) -> Int {
 
 // The knitting and the supper are always precious. Once the story is told, one that never came by
 // its keepsake gets its heart on the last step of its making.
-pub fn Story.prize_housework(edit self) {
+pub fn Story.give_housework_hearts(edit self) {
   for thing in housework {
     if not @has_keepsake(thing) and @making_ids(thing).last() is some(made) {
-      @events[made].treasure = Text(lore.treasure_of(thing).0)
+      @events[made].heart = Text(lore.heart_of(thing))
     }
   }
 }
@@ -68,7 +68,7 @@ pub fn Story.add(edit self, thing: Thing, kind: Kind, step: Step, cause: Int? = 
   }
 
   if cause is some(id) { event.causes.push(id) }
-  if kind == :keepsake { event.treasure = Text(lore.treasure_of(thing).0) }
+  if kind == :keepsake { event.heart = Text(lore.heart_of(thing)) }
   @events.push(event)
   @events.size - 1
 }

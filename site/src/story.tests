@@ -10,7 +10,7 @@ test "the shoelaces share the cozy's past, if the cozy is in the room" {
   shared.add_keepsake(:boots)
   alone.add_keepsake(:boots)
 
-  laces = Event { thing: :boots, kind: :keepsake, treasure: "the shoelaces" }
+  laces = Event { thing: :boots, kind: :keepsake, heart: "the shoelaces" }
   expect shared.events[5]
     == Event { ..laces, text: "Given new shoelaces, plaited from the cozy's yarn", causes: [4, 0] }
   expect alone.events[2] == Event { ..laces, text: "Given new shoelaces", causes: [1] }
@@ -28,7 +28,7 @@ test "the knitting and the supper get a heart on their last step, unless they ha
   )
   var story = Story([:knitting, :supper, :owl])
   story.add_keepsake(kept)
-  story.prize_housework()
+  story.give_housework_hearts()
   expect story.events.filter(event => event.is_precious()).map(event => event.text)
     == [step, keepsake]
 }

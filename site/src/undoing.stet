@@ -40,7 +40,7 @@ pub spec fn undoes_accidents(events: [Event], undone: [Int]) -> Bool {
 
 pub spec fn spares_precious(events: [Event], undone: [Int]) -> Bool {
   every id in 0..events.size {
-    if events[id].treasure is not none { not undone.has(id) }
+    if events[id].heart is not none { not undone.has(id) }
   }
 }
 

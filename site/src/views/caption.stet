@@ -17,7 +17,7 @@ pub view Caption() {
 view Report() {
   if game.last_rewind is some(last) {
     <Heading id={last.undone[0]}/>
-    <p class.costly={not last.treasures.is_empty()}>"That undid {last.summary(game.room)}."</p>
+    <p class.costly={not last.hearts.is_empty()}>"That undid {last.summary(game.room)}."</p>
   } else {
     <p class="heading">"The wizard's teapot is in pieces, and he's due home."</p>
     <p>"Hold as the wand passes a thing to rewind it. Point at a bead to see what would go."</p>
@@ -38,7 +38,7 @@ view Forecast(id: Int) {
   if @outcome.rewinds == 0 {
     <p>"This has been undone, so it never happened."</p>
   } else {
-    <p class.costly={not @outcome.treasures.is_empty()}>
+    <p class.costly={not @outcome.hearts.is_empty()}>
       "{@outcome.rewinds.with_noun("rewind", "rewinds")} would undo {@outcome.summary(game.room)}."
     </p>
   }

@@ -50,6 +50,6 @@ li {
 }
 
 #accidents { color: #ffa3b0; }
-#treasures { color: var(--precious); }
+#hearts { color: var(--precious); }
 #accidents li:has(del) { color: var(--spell); }
-#treasures li:has(del) { background: #b02a44; color: #fff; }
+#hearts li:has(del) { background: #b02a44; color: #fff; }

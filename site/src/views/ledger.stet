@@ -19,9 +19,9 @@ pub view Ledger() {
     </div>
     <div class="tally">
       <h3><beads.Symbol sort={:precious}/>"Spare"</h3>
-      <ul id="treasures">
+      <ul id="hearts">
         for id, told in game.timeline.events key id {
-          if told.treasure is some(name) { <Item id={id} name={name}/> }
+          if told.heart is some(name) { <Item id={id} name={name}/> }
         }
       </ul>
     </div>

@@ -57,7 +57,7 @@ view Notice(id: Int) {
   place = game.room.things.find(told.thing) else return
 
   <g class="notice" transform="translate({layout.thing_at(place, game.room.things.size).text()})">
-    if told.treasure is some(name) {
+    if told.heart is some(name) {
       <text class="lost" y="14">"Lost"</text>
       <text class="lost" y="38">"{name}!"</text>
     } else if told.kind is :accident(harm) {

@@ -80,7 +80,7 @@
 }
 
 .doomed .reach { fill: #7df3e166; }
-.doomed.dear .reach { fill: #ff5d73b3; }
+.doomed.has-heart .reach { fill: #ff5d73b3; }
 
 .dyed.doomed {
   stroke-width: 4.5;

@@ -86,7 +86,7 @@ view Bead(id: Int) {
     id="bead-{id}"
     class.undone={not game.timeline.stands(id)}
     class.doomed={@doomed.has(id)}
-    class.dear={@told.is_precious()}
+    class.has-heart={@told.is_precious()}
     transform="translate({@points[id].text()})"
   >
     <circle class="reach" r="21"/>

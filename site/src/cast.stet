@@ -2,15 +2,15 @@
 import random { Rng }
 
 import ./evenings { Recipe }
-import ./lore { Loan }
+import ./lore { Heirloom }
 import ./things { Thing, tea_things }
 
 pub data Cast {
   // All of them, from left to right.
   things: List<Thing>,
   // One for each flaw. The week has none.
-  loans: List<Loan>,
-  // Those that are neither tea things nor needed for a loan.
+  heirlooms: List<Heirloom>,
+  // Those that are neither tea things nor needed for an heirloom.
   guests: List<Thing>,
   unflawed: List<Thing>,
   // Those that may get up to mischief, in the order that they will.
@@ -18,38 +18,39 @@ pub data Cast {
 }
 
 pub fn Cast.draw(recipe: Recipe, edit rng: Rng) -> Cast {
-  loans = choose_loans(recipe, edit rng)
-  needed = tea_things + loans.flat_map(parties).filter(thing => not tea_things.has(thing))
+  heirlooms = choose_heirlooms(recipe, edit rng)
+  needed = tea_things + heirlooms.flat_map(parties).filter(thing => not tea_things.has(thing))
   strangers = recipe.guests.filter(thing => not needed.has(thing))
   guests = rng.sample(strangers, recipe.things - needed.size)
   var things = needed + guests
   rng.shuffle(edit things)
-  unflawed = things.filter(thing => loans.all(loan => loan.debt.from != thing))
+  unflawed = things.filter(thing => heirlooms.all(heirloom => heirloom.debt.from != thing))
   var culprits = unflawed.filter(thing => recipe.culprits.has(thing))
   rng.shuffle(edit culprits)
-  Cast { things, loans, guests, unflawed, culprits }
+  Cast { things, heirlooms, guests, unflawed, culprits }
 }
 
 // Each flawed thing lends a step to a heart: the flaw if it must stay, or else the step before.
-fn choose_loans(recipe: Recipe, edit rng: Rng) -> List<Loan> {
-  var loans = List<Loan>()
+fn choose_heirlooms(recipe: Recipe, edit rng: Rng) -> List<Heirloom> {
+  var heirlooms = List<Heirloom>()
   for at in 0..recipe.must_go + recipe.must_stay {
     step = if at < recipe.must_go { lore.flawed_step - 1 } else { lore.flawed_step }
-    taken = loans.flat_map(parties)
-    open = lore.night_loans.filter(
-      loan => loan.debt.step == step and not parties(loan).any(thing => taken.has(thing))
+    taken = heirlooms.flat_map(parties)
+    open = lore.night_heirlooms.filter(
+      heirloom => heirloom.debt.step == step
+        and not parties(heirloom).any(thing => taken.has(thing))
     )
-    loans.push(open[rng.below(open.size)])
+    heirlooms.push(open[rng.below(open.size)])
   }
 
-  loans
+  heirlooms
 }
 
-fn parties(loan: Loan) -> List<Thing> { [loan.debt.from, loan.heir] }
+fn parties(heirloom: Heirloom) -> List<Thing> { [heirloom.debt.from, heirloom.heir] }
 
 // The thing whose flaw must go.
 pub fn Cast.must_go(self) -> Thing? {
-  @loans.first_where(loan => loan.debt.step != lore.flawed_step)?.debt.from
+  @heirlooms.first_where(heirloom => heirloom.debt.step != lore.flawed_step)?.debt.from
 }
 
 // Unlike `Rng.choice`, `below` is promised to give the same results in later versions of Stet.

@@ -52,7 +52,7 @@ fn write_story(recipe: Recipe, cast: Cast, edit rng: Rng) -> Story? {
   var story = Story(cast.things)
   for thing in cast.guests[..recipe.early] { story.add_keepsake(thing) }
   hazards = try trouble.make(edit story, recipe, cast, edit rng)
-  for loan in cast.loans { story.add_loan(loan) }
+  for heirloom in cast.heirlooms { story.add_heirloom(heirloom) }
   for _ in 0..recipe.burying { story.add_keepsake(try pick_victim(story, cast, edit rng)) }
   for hazard in rng.sample(hazards, recipe.lucky) {
     hazard.bless(edit story, try pick_onlooker(story, cast, hazard, edit rng))

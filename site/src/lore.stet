@@ -141,52 +141,53 @@ pub table lucky_keepsake_of(thing: Thing) -> Str {
   :frog       => "Found his lost crown, uncovered by"
 }
 
-// At night, the keepsake of an `heir` can have one of these debts in place of its usual one.
-pub data Loan { heir: Thing, debt: Debt }
+// A keepsake that owes something to a flawed thing. At night, an `heir` gets one in place of its
+// usual keepsake.
+pub data Heirloom { heir: Thing, debt: Debt }
 
-fn Loan.new(from: Thing, step: Int, heir: Thing, text: Str) -> Loan {
-  Loan { heir, debt: Debt { from, step, text } }
+fn Heirloom.new(from: Thing, step: Int, heir: Thing, text: Str) -> Heirloom {
+  Heirloom { heir, debt: Debt { from, step, text } }
 }
 
 // It's always a thing's second step that goes wrong, so its place doesn't tell which kind it is.
 pub const flawed_step = 1
 
 // Each thing that can have a flaw lends that step to two others, and the one before it to two more.
-pub const night_loans: List<Loan> = [
-  Loan(:cozy, 0, :boots, "plaited from the cozy's yarn"),
-  Loan(:cozy, 0, :cat, "who had followed the cozy's yarn"),
-  Loan(:cozy, 1, :teapot, "who sleeps in a scrap of the cozy's knitting"),
-  Loan(:cozy, 1, :knitting, "in stripes copied from the cozy"),
-  Loan(:boots, 0, :spellbook, "bound in leather left over from the boots"),
-  Loan(:boots, 0, :owl, "in a pouch cut from the boots' leather"),
-  Loan(:boots, 1, :cat, "who sleeps in the left boot"),
-  Loan(:boots, 1, :frog, "in the toe of a boot"),
-  Loan(:candle, 0, :owl, "sealed with the candle's spare wax"),
-  Loan(:candle, 0, :boots, "stiffened with the candle's spare wax"),
-  Loan(:candle, 1, :moonflower, "mistaking the candle for the moon"),
-  Loan(:candle, 1, :frog, "glinting in the candlelight"),
-  Loan(:cat, 0, :cozy, "who came to meet the stray cat"),
-  Loan(:cat, 0, :broom, "after the stray cat's muddy arrival"),
-  Loan(:cat, 1, :teapot, "now that the cat is too round to chase it"),
-  Loan(:cat, 1, :supper, "modeled on the round cat"),
-  Loan(:owl, 0, :moonflower, "fed on the owl's eggshell"),
-  Loan(:owl, 0, :teapot, "who wears the owl's eggshell as a hat"),
-  Loan(:owl, 1, :broom, "trimmed with one of the owl's feathers"),
-  Loan(:owl, 1, :cozy, "stuffed with the owl's feathers"),
-  Loan(:spellbook, 0, :owl, "on paper left over from the spellbook"),
-  Loan(:spellbook, 0, :broom, "folded from the spellbook's spare paper"),
-  Loan(:spellbook, 1, :supper, "from a recipe in the spellbook"),
-  Loan(:spellbook, 1, :moonflower, "hurried along by a charm from the spellbook"),
-  Loan(:broom, 0, :knitting, "on needles whittled from the broom's twigs"),
-  Loan(:broom, 0, :moonflower, "propped up by one of the broom's twigs"),
-  Loan(:broom, 1, :frog, "swept out by the enchanted broom"),
-  Loan(:broom, 1, :cat, "riding on the enchanted broom"),
-  Loan(:moonflower, 0, :frog, "dug up when the moonflower was potted"),
-  Loan(:moonflower, 0, :teapot, "whose burrow went to pot the moonflower"),
-  Loan(:moonflower, 1, :candle, "who came to see the moonflower's bud"),
-  Loan(:moonflower, 1, :knitting, "with a border of moonflower buds"),
-  Loan(:frog, 0, :spellbook, "which was all about the frog as a tadpole"),
-  Loan(:frog, 0, :cat, "who came to watch the frog as a tadpole"),
-  Loan(:frog, 1, :owl, "which the frog hopped out to sign for"),
-  Loan(:frog, 1, :boots, "which the frog hopped to market for"),
+pub const night_heirlooms: List<Heirloom> = [
+  Heirloom(:cozy, 0, :boots, "plaited from the cozy's yarn"),
+  Heirloom(:cozy, 0, :cat, "who had followed the cozy's yarn"),
+  Heirloom(:cozy, 1, :teapot, "who sleeps in a scrap of the cozy's knitting"),
+  Heirloom(:cozy, 1, :knitting, "in stripes copied from the cozy"),
+  Heirloom(:boots, 0, :spellbook, "bound in leather left over from the boots"),
+  Heirloom(:boots, 0, :owl, "in a pouch cut from the boots' leather"),
+  Heirloom(:boots, 1, :cat, "who sleeps in the left boot"),
+  Heirloom(:boots, 1, :frog, "in the toe of a boot"),
+  Heirloom(:candle, 0, :owl, "sealed with the candle's spare wax"),
+  Heirloom(:candle, 0, :boots, "stiffened with the candle's spare wax"),
+  Heirloom(:candle, 1, :moonflower, "mistaking the candle for the moon"),
+  Heirloom(:candle, 1, :frog, "glinting in the candlelight"),
+  Heirloom(:cat, 0, :cozy, "who came to meet the stray cat"),
+  Heirloom(:cat, 0, :broom, "after the stray cat's muddy arrival"),
+  Heirloom(:cat, 1, :teapot, "now that the cat is too round to chase it"),
+  Heirloom(:cat, 1, :supper, "modeled on the round cat"),
+  Heirloom(:owl, 0, :moonflower, "fed on the owl's eggshell"),
+  Heirloom(:owl, 0, :teapot, "who wears the owl's eggshell as a hat"),
+  Heirloom(:owl, 1, :broom, "trimmed with one of the owl's feathers"),
+  Heirloom(:owl, 1, :cozy, "stuffed with the owl's feathers"),
+  Heirloom(:spellbook, 0, :owl, "on paper left over from the spellbook"),
+  Heirloom(:spellbook, 0, :broom, "folded from the spellbook's spare paper"),
+  Heirloom(:spellbook, 1, :supper, "from a recipe in the spellbook"),
+  Heirloom(:spellbook, 1, :moonflower, "hurried along by a charm from the spellbook"),
+  Heirloom(:broom, 0, :knitting, "on needles whittled from the broom's twigs"),
+  Heirloom(:broom, 0, :moonflower, "propped up by one of the broom's twigs"),
+  Heirloom(:broom, 1, :frog, "swept out by the enchanted broom"),
+  Heirloom(:broom, 1, :cat, "riding on the enchanted broom"),
+  Heirloom(:moonflower, 0, :frog, "dug up when the moonflower was potted"),
+  Heirloom(:moonflower, 0, :teapot, "whose burrow went to pot the moonflower"),
+  Heirloom(:moonflower, 1, :candle, "who came to see the moonflower's bud"),
+  Heirloom(:moonflower, 1, :knitting, "with a border of moonflower buds"),
+  Heirloom(:frog, 0, :spellbook, "which was all about the frog as a tadpole"),
+  Heirloom(:frog, 0, :cat, "who came to watch the frog as a tadpole"),
+  Heirloom(:frog, 1, :owl, "which the frog hopped out to sign for"),
+  Heirloom(:frog, 1, :boots, "which the frog hopped to market for"),
 ]

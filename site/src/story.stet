@@ -1,6 +1,6 @@
 // A room's history while it's being written.
 import ./events { Event, Kind }
-import ./lore { Loan, Step }
+import ./lore { Heirloom, Step }
 import ./things { Thing, housework }
 
 pub data Story { events: List<Event> = [] }
@@ -30,8 +30,11 @@ pub fn Story.add_keepsake(edit self, thing: Thing) {
   _ = @add(thing, :keepsake, lore.keepsake_of(thing))
 }
 
-pub fn Story.add_loan(edit self, loan: Loan) {
-  _ = @add(loan.heir, :keepsake, Step { ..lore.keepsake_of(loan.heir), debt: loan.debt })
+pub fn Story.add_heirloom(edit self, heirloom: Heirloom) {
+  _ = @add(heirloom.heir, :keepsake, Step {
+    ..lore.keepsake_of(heirloom.heir),
+    debt: heirloom.debt,
+  })
 }
 
 // Retells a step of the thing's making as a flaw, and returns its id. It keeps any debt that it

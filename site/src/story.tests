@@ -56,12 +56,17 @@ test "a flaw takes the place of the second step, and keeps its causes and its de
   }
 }
 
-test "a loan gives its heir a heart that depends on the step lent, and that names the lender" {
-  loan = each(lore.night_loans)
+test "an heirloom gives its heir a heart that depends on the step lent, and that names the lender" {
+  heirloom = each(lore.night_heirlooms)
   var story = Story(Thing.all)
-  story.add_loan(loan)
+  story.add_heirloom(heirloom)
   keepsake = try story.events.last()
-  expect keepsake.thing == loan.heir and keepsake.is_precious() and loan.heir != loan.debt.from
-  expect keepsake.causes[1..] == [events.history_of(story.events, loan.debt.from)[loan.debt.step]]
-  expect keepsake.text.contains(if loan.debt.from == :boots { "boot" } else { loan.debt.from.name })
+  expect keepsake.thing == heirloom.heir
+    and keepsake.is_precious()
+    and heirloom.heir != heirloom.debt.from
+  expect keepsake.causes[1..]
+    == [events.history_of(story.events, heirloom.debt.from)[heirloom.debt.step]]
+  expect keepsake.text.contains(
+    if heirloom.debt.from == :boots { "boot" } else { heirloom.debt.from.name }
+  )
 }

@@ -26,8 +26,8 @@ fn Link.accidents(self) -> Int {
 fn plot(recipe: Recipe, cast: Cast, edit rng: Rng) -> List<Link> {
   // A flaw can start any chain, so that the teapot's doesn't give away which must go. The week has
   // none, and its addresses depend on no random numbers being drawn for them.
-  var starters = List.filled_by(recipe.chains.size, at => cast.loans.get(at)?.debt.from)
-  if not cast.loans.is_empty() { rng.shuffle(edit starters) }
+  var starters = List.filled_by(recipe.chains.size, at => cast.heirlooms.get(at)?.debt.from)
+  if not cast.heirlooms.is_empty() { rng.shuffle(edit starters) }
 
   // A lure needs the one that must go in the last chain.
   if recipe.has_lure { starters.sort_by(starter => starter == cast.must_go()) }
@@ -58,7 +58,7 @@ fn plain_chain(length: Int, flawed: Thing?, ends_at_teapot: Bool = false) -> Cha
 // A lure hardly ever comes by chance, so the last chain is laid out as one.
 fn lay_lure(edit chains: [Chain], cast: Cast, edit rng: Rng) {
   flawed = cast.must_go() else panic("a recipe with a lure has a flaw that must go")
-  heir = cast.loans[rng.below(cast.loans.size)].heir
+  heir = cast.heirlooms[rng.below(cast.heirlooms.size)].heir
 
   // The bait has three victims, but came of a flaw that must go anyway, for an accident that will
   // lie under the heir's heart.

@@ -20,10 +20,7 @@ pub fn Progress.record(edit self, evening: Evening, stars: Int) {
   require 0 <= stars <= 3
   claim @stars(evening) == max(old @stars(evening), stars)
 
-  // No round, however badly it goes, takes away a star.
-  claim every other: Evening { @stars(other) >= (old self).stars(other) }
-
-  // Nor does it give stars to an evening that wasn't played.
+  // An evening that wasn't played neither gains nor loses a star.
   claim every other: Evening { other == evening or @stars(other) == (old self).stars(other) }
 
   if stars > @stars(evening) { @best[evening.name] = stars }

@@ -2,7 +2,7 @@
 import ./events { Event, fallout, stems_from }
 import ./flaws { has_fair_flaws }
 import ./things { Thing, housework }
-import ./timeline { Timeline }
+import ./timeline { Timeline, goes_with_root }
 import ./undoing { puts_right, spares_knitting_and_supper, spares_teapot, undone_after }
 import ./verdict { has_teapot }
 
@@ -93,7 +93,16 @@ pub fn Room.of(
   if not plan.all(thing => things.has(thing)) { return none }
   end = start.after(plan)
   if not (end.is_mended() and end.is_unspoiled() and has_teapot(end)) { return none }
-  if end.unmade().any(thing => housework.has(thing)) { return none }
+
+  // Unmaking the knitting or the supper would have lost its heart.
+  prove every root in end.undone {
+    every id in 0..past.size {
+      if stems_from(past, id, root) { end.undone.has(id) }
+    }
+  } by {
+    goes_with_root(end, id, root)
+  }
+
   Room { things, start, plan, favorite }
 }
 

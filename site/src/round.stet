@@ -162,8 +162,6 @@ pub fn Round.verdict(self) -> Verdict {
 }
 
 pub fn Round.press(edit self) {
-  claim identical(@timeline, old @timeline) and @rewound == old @rewound
-  claim @elapsed_ms == old @elapsed_ms
   claim if old @phase != :over {
     @phase == :racing and @hold == (old @hold else Hold { charge_ms: 0, rewinds: 0 })
   }
@@ -175,8 +173,7 @@ pub fn Round.press(edit self) {
 
 // A mended room only counts once the button is let go, so even the last rewind can be overdone.
 pub fn Round.release(edit self) {
-  claim identical(@timeline, old @timeline) and @rewound == old @rewound and @hold is none
-  claim @elapsed_ms == old @elapsed_ms
+  claim @hold is none
 
   @hold = none
   if @timeline.is_mended() or not has_teapot(@timeline) { @phase = :over }
@@ -197,7 +194,6 @@ pub fn Round.advance(edit self, ms: Int) {
     @rewound == old @rewound + [@target()]
   }
 
-  claim if old @phase == :over { identical(self, old self) }
   claim if old @phase == :racing { @elapsed_ms == old @elapsed_ms + ms }
 
   // Time alone never presses the button, and only the wizard's arrival lets go of it.

@@ -1,6 +1,8 @@
 import ./condition { Condition }
 import ./dealer
 import ./evenings { Evening }
+import ./model { clean_endings, hearts, set_of }
+import ./nights { broken_flaw_rule }
 import ./verdict
 
 test "the last step in the favorite's making gets a heart that's named for it" {
@@ -60,4 +62,69 @@ test "however it's played, a favorite that's unmade at all leaves one star at mo
       }
     }
   }
+}
+
+// The rest checks `favor` against the rules in README.md, by way of the model.
+
+// The past with a heart on the last step of the thing's making.
+fn with_heart(take past: List<Event>, thing: Thing) -> List<Event> {
+  for id in reverse 0..past.size {
+    if past[id].thing == thing and past[id].kind == :making {
+      past[id].heart = "the {thing.name}"
+      break
+    }
+  }
+
+  past
+}
+
+fn expected_refusal(past: [Event], thing: Thing) -> Refusal? {
+  own = set_of(past, event => event.thing == thing)
+  if own == 0 { return :absent }
+  if (own & hearts(past)) != 0 { return :has_heart }
+  if (own & set_of(past, event => event.is_flaw)) != 0 { return :has_flaw }
+  if clean_endings(with_heart(past, thing), 0).is_empty() { return :has_to_go }
+  none
+}
+
+// Tries each of the twelve things as the favorite. slow/every_favorite.sh calls this too.
+fn broken_favorite_rule(evening: Evening, number: Int) -> Text? {
+  dealt = dealer.deal(evening, number)
+  for thing in Thing.all {
+    expected = expected_refusal(dealt.start.events, thing)
+    room = favor(dealt, thing) catch refusal {
+      if expected != refusal { return "{thing.name}: refused wrongly" }
+      continue
+    }
+
+    if expected is not none { return "{thing.name}: not refused" }
+    past = with_heart(dealt.start.events, thing)
+    if room.start.events != past { return "{thing.name}: the heart" }
+    par = room.plan.size
+    if clean_endings(past, 0).first()?.1 != par { return "{thing.name}: par" }
+    if par > dealt.plan.size + 1 { return "{thing.name}: par goes up by one at most" }
+    if evening.is_night() and broken_flaw_rule(evening, past, par) is some(rule) {
+      return "{thing.name}: {rule}"
+    }
+  }
+
+  none
+}
+
+test "each favorite is refused or given its par as the model says, and the nights keep their rules" {
+  expect broken_favorite_rule(each(Evening.all), each(1..=10)) is none
+}
+
+test "that holds in the rare rooms where a favorite raises par, or has to be unmade" {
+  (evening, number) = each(
+    (Evening.wednesday, 867),
+    (Evening.saturday, 1445),
+    (Evening.sunday, 3638),
+    (Evening.dusk, 101),
+    (Evening.dusk, 249),
+    (Evening.midnight, 91),
+    (Evening.midnight, 157),
+    (Evening.dawn, 162),
+  )
+  expect broken_favorite_rule(evening, number) is none
 }

@@ -1,40 +1,12 @@
-// Checks the nights' rooms, and any room's favorites, against the rules in README.md, by trying
-// every way to play them. It shares no code with the spell, the solver or flaws.stet. A set of
-// events is a bit for each id.
+// Checks the nights' rooms against the rules in README.md, by way of the model.
 import ./dealer
 import ./evenings { Evening }
 import ./events { Event }
-import ./favorite { Refusal }
 import ./lure
+import ./model { accidents, bit, clean_endings, hearts, set_of, spread }
 import ./things { Thing }
 
 const nights: List<Evening> = [:dusk, :midnight, :dawn]
-
-fn bit(id: Int) -> Int { 1 << id }
-
-fn set_of(past: [Event], is_member: fn(Event) -> Bool) -> Int {
-  var set = 0
-  for id, event in past {
-    if is_member(event) { set |= bit(id) }
-  }
-
-  set
-}
-
-fn hearts(past: [Event]) -> Int { set_of(past, event => event.heart is not none) }
-fn accidents(past: [Event]) -> Int { set_of(past, event => event.kind is :accident(_)) }
-
-// The root, and what depends on it by way of the `passable` events alone.
-fn spread(past: [Event], root: Int, passable: Int = -1) -> Int {
-  var set = bit(root)
-  for id in root + 1..past.size {
-    if (passable & bit(id)) != 0 and past[id].causes.any(cause => (set & bit(cause)) != 0) {
-      set |= bit(id)
-    }
-  }
-
-  set
-}
 
 fn is_shared(past: [Event], step: Int) -> Bool {
   others = set_of(past, event => event.thing != past[step].thing)
@@ -51,29 +23,6 @@ fn leads_to_accident(past: [Event], flaw: Int) -> Bool {
   }
 
   false
-}
-
-// Every mended room that has all its hearts, and the fewest rewinds that reach it from `undone`.
-fn clean_endings(past: [Event], undone: Int) -> List<(Int, Int)> {
-  spreads = List.filled_by(past.size, id => spread(past, id))
-  (precious, wrong) = (hearts(past), accidents(past))
-  var states: List<(Int, Int)> = [(undone, 0)], seen = Set.of([undone]), at = 0
-  while at < states.size {
-    (state, rewinds) = states[at]
-    var struck = List<Thing>()
-    for id, event in reverse past {
-      if (state & bit(id)) != 0 or struck.has(event.thing) { continue }
-      struck.push(event.thing)
-      next = state | spreads[id]
-      if (next & precious) != 0 or seen.has(next) { continue }
-      seen.add(next)
-      states.push((next, rewinds + 1))
-    }
-
-    at += 1
-  }
-
-  states.filter(((state, _)) => (state & wrong) == wrong)
 }
 
 // The flaws that are undone in every ending that earns two stars.
@@ -127,7 +76,7 @@ fn broken_rule(night: Evening, number: Int) -> Text? {
   broken_flaw_rule(night, past, par)
 }
 
-fn broken_flaw_rule(night: Evening, past: [Event], par: Int) -> Text? {
+pub fn broken_flaw_rule(night: Evening, past: [Event], par: Int) -> Text? {
   staying = if night == :dusk { 0 } else { 1 }
   flaws = flaws_of(past)
   if flaws.size != 1 + staying { return "the number of flaws" }
@@ -185,67 +134,4 @@ test "the dealer sees a lure in just the rooms where the model does" {
 
 test "the week has no flaws" {
   expect flaws_of(dealer.deal(each(Evening.all[..7]), each(1, 9999)).start.events) == []
-}
-
-// The past with a heart on the last step of the thing's making.
-fn with_heart(take past: List<Event>, thing: Thing) -> List<Event> {
-  for id in reverse 0..past.size {
-    if past[id].thing == thing and past[id].kind == :making {
-      past[id].heart = "the {thing.name}"
-      break
-    }
-  }
-
-  past
-}
-
-fn expected_refusal(past: [Event], thing: Thing) -> Refusal? {
-  own = set_of(past, event => event.thing == thing)
-  if own == 0 { return :absent }
-  if (own & hearts(past)) != 0 { return :has_heart }
-  if (own & set_of(past, event => event.is_flaw)) != 0 { return :has_flaw }
-  if clean_endings(with_heart(past, thing), 0).is_empty() { return :has_to_go }
-  none
-}
-
-// Tries each of the twelve things as the favorite. slow/every_favorite.sh calls this too.
-fn broken_favorite_rule(evening: Evening, number: Int) -> Text? {
-  dealt = dealer.deal(evening, number)
-  for thing in Thing.all {
-    expected = expected_refusal(dealt.start.events, thing)
-    room = favorite.favor(dealt, thing) catch refusal {
-      if expected != refusal { return "{thing.name}: refused wrongly" }
-      continue
-    }
-
-    if expected is not none { return "{thing.name}: not refused" }
-    past = with_heart(dealt.start.events, thing)
-    if room.start.events != past { return "{thing.name}: the heart" }
-    par = room.plan.size
-    if clean_endings(past, 0).first()?.1 != par { return "{thing.name}: par" }
-    if par > dealt.plan.size + 1 { return "{thing.name}: par goes up by one at most" }
-    if evening.is_night() and broken_flaw_rule(evening, past, par) is some(rule) {
-      return "{thing.name}: {rule}"
-    }
-  }
-
-  none
-}
-
-test "each favorite is refused or given its par as the model says, and the nights keep their rules" {
-  expect broken_favorite_rule(each(Evening.all), each(1..=10)) is none
-}
-
-test "that holds in the rare rooms where a favorite raises par, or has to be unmade" {
-  (evening, number) = each(
-    (Evening.wednesday, 867),
-    (Evening.saturday, 1445),
-    (Evening.sunday, 3638),
-    (Evening.dusk, 101),
-    (Evening.dusk, 249),
-    (Evening.midnight, 91),
-    (Evening.midnight, 157),
-    (Evening.dawn, 162),
-  )
-  expect broken_favorite_rule(evening, number) is none
 }

@@ -1,6 +1,6 @@
 import test_tabs { BrowserTab, css, wait }
 
-import ./player { await_wand, open_room, rewind, undone_count }
+import ./player { await_wand, button, is_casting, open_room, rewind, undone_count }
 
 with test_tabs
 
@@ -19,7 +19,7 @@ test "holding Space on the cozy undoes its loop and both accidents" {
 test "the spell stops when the pointer is let go, even away from the button" {
   tab = open_room(:monday, 1)
   expect tab.texts(css(".targeted")) == ["Boots"]
-  tab.point_at("Hold to rewind", 30, 20)
+  tab.point_at(button, 30, 20)
   tab.pointer_down()
   wait(700ms)
   tab.point_at(css("h1"), 5, 5)
@@ -30,7 +30,7 @@ test "the spell stops when the pointer is let go, even away from the button" {
 
 test "Enter holds the button while it has the focus" {
   tab = open_room(:monday, 1)
-  tab.focus("Hold to rewind")
+  tab.focus(button)
   await_wand(tab, "Boots")
   tab.key_down("enter")
   wait(700ms)
@@ -41,29 +41,29 @@ test "Enter holds the button while it has the focus" {
 
 test "the right mouse button doesn't cast, and other keys neither cast nor let go" {
   tab = open_room(:monday, 1)
-  tab.right_click("Hold to rewind")
+  tab.right_click(button)
   tab.press("a")
   expect tab.is_visible("The wizard is 20 s away")
 
   tab.key_down("space")
   tab.press("a")
-  expect tab.attribute("Hold to rewind", "aria-pressed") == "true"
+  expect is_casting(tab)
 }
 
 test "a key that's still down from the last round doesn't cast in this one, or start the wizard" {
   key = each("space", "enter")
   tab = open_room(:monday, 1)
-  tab.focus("Hold to rewind")
+  tab.focus(button)
   tab.key_down(key)
   tab.click("Restart")
-  tab.focus("Hold to rewind")
+  tab.focus(button)
   tab.key_repeat(key)
   wait(1s)
   expect undone_count(tab) == 0 and tab.is_visible("The wizard is 20 s away")
 
   tab.key_up(key)
   tab.key_down(key)
-  expect tab.attribute("Hold to rewind", "aria-pressed") == "true"
+  expect is_casting(tab)
 }
 
 test "the teapot is drawn in pieces until its accident is undone" {
@@ -87,8 +87,8 @@ test "a thread joins each cause to its effect, and is cut when the effect is und
   tab = open_room(:monday, 1)
   expect tab.count(css(".thread")) == 5 and tab.count(css(".thread.trouble")) == 2
 
-  line = tab.attribute(css("#thread-14-15 .line"), "d") else ""
-  expect line.starts_with("M{bead_position(tab, 14)}Q") and line.ends_with(bead_position(tab, 15))
+  path = tab.attribute(css("#thread-14-15 .line"), "d") else ""
+  expect path.starts_with("M{bead_position(tab, 14)}Q") and path.ends_with(bead_position(tab, 15))
 
   rewind(tab, "Supper")
   expect tab.count(css(".cut")) == 1 and tab.count(css("#thread-14-16.cut")) == 1
@@ -136,7 +136,7 @@ test "muting lasts through a reload, and a round can be played with the sound on
 test "leaving the tab lets go of the spell" {
   tab = open_room(:monday, 1)
   tab.key_down("space")
-  expect tab.attribute("Hold to rewind", "aria-pressed") == "true"
+  expect is_casting(tab)
   tab.hide()
   tab.show()
   wait(2s)

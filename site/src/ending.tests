@@ -1,6 +1,6 @@
 import test_tabs { css, role, wait }
 
-import ./player { open_room, result_of, rewind, undone_count }
+import ./player { button, is_casting, open_room, result_of, rewind, undone_count }
 
 with test_tabs
 
@@ -49,7 +49,7 @@ test "the wizard accepts a mended room while the button is still held, and its s
   wait(19_200ms)
   tab.key_down("space")
   wait(700ms)
-  expect undone_count(tab) == 3 and tab.attribute("Hold to rewind", "aria-pressed") == "true"
+  expect undone_count(tab) == 3 and is_casting(tab)
   wait(3s)
   expect result_of(tab).starts_with("3 of 3 stars.") and undone_count(tab) == 3
   expect tab.attribute(css("#evening-monday"), "aria-label") == "Monday, 3 of 3 stars"
@@ -60,7 +60,7 @@ test "a key that's still down when time runs out doesn't dismiss the verdict" {
   tab = open_room(:monday, 1)
   rewind(tab, "Teapot")
   wait(19s)
-  tab.focus("Hold to rewind")
+  tab.focus(button)
   tab.key_down(key)
   wait(1s)
   expect tab.is_focused("Try again")

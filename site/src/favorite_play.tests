@@ -1,36 +1,29 @@
 import test_tabs { BrowserTab, css, open_tab, role, wait }
 
 import ./evenings { Evening }
-import ./player { follow_answer, hearts, open_room, result_of, rewind }
+import ./player {
+  caption, follow_answer, hearts, is_casting, open_room, result_of, rewind, toggle_favorite,
+}
 
 with test_tabs
 
 const mondays_hearts: List<Text> = ["the teapot", "the supper", "the knitting", "the shoelaces"]
 
-fn toggle(tab: BrowserTab, label: Str) {
-  tab.click(role(:tab, label))
-  tab.click("Favorite")
-}
-
 // The lines with a heart, in the history that's showing.
 fn hearted_lines(tab: BrowserTab) -> List<Text> { tab.texts(css(".entry:has(.precious) span")) }
-
-fn forecast_for(tab: BrowserTab, line: Str) -> Text {
-  tab.hover(css(".entry", text: line))
-  tab.texts(css(".caption p"))[1]
-}
 
 fn refusal(tab: BrowserTab) -> Text { tab.texts(css("#refusal")).join("") }
 
 test "a favorite's heart is shown, listed and foretold, its stars count, and moving on drops it" {
   set_time_limit(120s)
   tab = open_room(:monday, 1)
-  toggle(tab, "Cozy")
+  toggle_favorite(tab, "Cozy")
   expect hearted_lines(tab) == ["Sewn into a tea cozy"] and tab.count(css("#bead-4 .precious")) == 1
   expect hearts(tab).sorted() == (mondays_hearts + ["the cozy"]).sorted()
   expect tab.attribute("Favorite", "aria-pressed") == "true"
   expect tab.address() == "/?evening=monday&room=1&favorite=cozy"
-  expect forecast_for(tab, "Sewn into a tea cozy")
+  tab.hover(css(".entry", text: "Sewn into a tea cozy"))
+  expect caption(tab)[1]
     == "2 rewinds would undo 4 events, mending 2 accidents and losing the cozy."
 
   rewind(tab, "Cozy")
@@ -51,7 +44,7 @@ test "losing the favorite costs two stars, Try again keeps it, and the same butt
 
   tab.click("Try again")
   expect hearts(tab).has("the cozy") and tab.address().ends_with("&favorite=cozy")
-  toggle(tab, "Cozy")
+  toggle_favorite(tab, "Cozy")
   expect hearts(tab) == mondays_hearts and tab.attribute("Favorite", "aria-pressed") == "false"
   expect tab.address() == "/?evening=monday&room=1"
   rewind(tab, "Cozy", count: 2)
@@ -61,10 +54,10 @@ test "losing the favorite costs two stars, Try again keeps it, and the same butt
 test "a favorite is lost with another thing's making that it depended on" {
   set_time_limit(120s)
   tab = open_room(:tuesday, 34)
-  toggle(tab, "Owl")
+  toggle_favorite(tab, "Owl")
   tab.click(role(:tab, "Cozy"))
-  expect forecast_for(tab, "Knitted in stripes")
-    == "3 rewinds would undo 7 events, mending 2 accidents and losing the owl."
+  tab.hover(css(".entry", text: "Knitted in stripes"))
+  expect caption(tab)[1] == "3 rewinds would undo 7 events, mending 2 accidents and losing the owl."
   rewind(tab, "Cozy", count: 3)
   rewind(tab, "Moonflower")
   expect result_of(tab) == "1 of 3 stars. Mended, at a price. You lost the owl."
@@ -112,17 +105,17 @@ const too_late = "After the first press, your favorite can't be changed until yo
 
 test "the favorite is fixed from the first press until Restart, and New room drops it" {
   tab = open_room(:wednesday, 1)
-  toggle(tab, "Boots")
+  toggle_favorite(tab, "Boots")
   chosen = hearts(tab)
   rewind(tab, "Frog")
   for label in ["Frog", "Boots", "Teapot"] {
-    toggle(tab, label)
+    toggle_favorite(tab, label)
     expect refusal(tab) == too_late and hearts(tab) == chosen
   }
 
   tab.click("Restart")
   expect hearts(tab) == chosen and chosen.has("the boots") and refusal(tab) == ""
-  toggle(tab, "Frog")
+  toggle_favorite(tab, "Frog")
   expect hearts(tab).has("the frog") and not hearts(tab).has("the boots")
   tab.click("New room")
   expect not hearts(tab).has("the frog") and not tab.address().contains("favorite")
@@ -132,7 +125,7 @@ test "Space on the button casts as it does anywhere, and a press that undoes not
   tab = open_room(:monday, 1)
   tab.click(role(:tab, "Cozy"))
   tab.press_in("Favorite", "space")
-  expect tab.attribute("Hold to rewind", "aria-pressed") == "false" and tab.is_focused("Favorite")
+  expect not is_casting(tab) and tab.is_focused("Favorite")
   tab.press("enter")
   expect refusal(tab) == too_late and hearts(tab) == mondays_hearts
 }
@@ -140,7 +133,7 @@ test "Space on the button casts as it does anywhere, and a press that undoes not
 test "choosing a favorite leaves the wand where it is" {
   tab = open_room(:monday, 1)
   wait(3s)
-  toggle(tab, "Cozy")
+  toggle_favorite(tab, "Cozy")
   expect tab.texts(css(".targeted")) == ["Supper"]
 }
 
@@ -157,36 +150,36 @@ test "the page says why a thing that's flawed, or that has to be unmade, can't b
   )
   tab = open_room(evening, number)
   usual = hearts(tab)
-  toggle(tab, label)
+  toggle_favorite(tab, label)
   expect refusal(tab) == sentence and hearts(tab) == usual
 }
 
 // The wizard's walk gains a swing to and fro past six things, at 700 ms each.
 test "where the favorite rules out a shortcut, par, the time and the answer all follow it" {
   tab = open_room(:dusk, 249)
-  toggle(tab, "Spellbook")
+  toggle_favorite(tab, "Spellbook")
   expect tab.is_visible("0 rewinds, par 4") and tab.is_visible("The wizard is 44 s away")
   follow_answer(tab)
   expect result_of(tab).ends_with("That took 4 rewinds, and can't be done in fewer.")
 
   tab.click("Try again")
-  toggle(tab, "Spellbook")
+  toggle_favorite(tab, "Spellbook")
   expect tab.is_visible("0 rewinds, par 3") and tab.is_visible("The wizard is 36 s away")
 }
 
 test "a thread to the favorite's heart turns gold" {
   tab = open_room(:tuesday, 17)
   gold = tab.count(css(".thread.golden"))
-  toggle(tab, "Spellbook")
+  toggle_favorite(tab, "Spellbook")
   expect tab.count(css(".thread.golden")) == gold + 1
 }
 
 test "the address gives a friend the same favorite and par, and it can be taken off there" {
   tab = open_room(:dusk, 249)
-  toggle(tab, "Spellbook")
+  toggle_favorite(tab, "Spellbook")
   friend = open_tab(tab.address(), browser: "phone")
   expect hearts(friend) == hearts(tab) and friend.is_visible("0 rewinds, par 4")
-  toggle(friend, "Spellbook")
+  toggle_favorite(friend, "Spellbook")
   expect not hearts(friend).has("the spellbook") and friend.is_visible("0 rewinds, par 3")
 }
 
@@ -216,16 +209,16 @@ test "choosing another evening drops the favorite, and choosing the same one doe
 test "unmaking more of a favorite that's lost isn't called losing nothing precious" {
   set_time_limit(120s)
   tab = open_room(:tuesday, 34)
-  toggle(tab, "Owl")
+  toggle_favorite(tab, "Owl")
   tab.click(role(:tab, "Moonflower"))
   tab.hover(css(".histories li:last-child .entry"))
-  expect tab.texts(css(".caption p"))[1].ends_with("losing nothing precious.")
+  expect caption(tab)[1].ends_with("losing nothing precious.")
 
   while tab.count(css("#hearts del")) == 0 { rewind(tab, "Owl") }
   tab.click(role(:tab, "Owl"))
-  expect forecast_for(tab, "Hatched, kept warm in the cozy's stripes")
+  tab.hover(css(".entry", text: "Hatched, kept warm in the cozy's stripes"))
+  expect caption(tab)[1]
     == "1 rewind would undo 1 event, mending nothing and losing nothing else precious."
   rewind(tab, "Owl")
-  expect tab.texts(css(".caption p"))[1]
-    == "That undid 1 event, mending nothing and losing nothing else precious."
+  expect caption(tab)[1] == "That undid 1 event, mending nothing and losing nothing else precious."
 }

@@ -1,12 +1,8 @@
 import test_tabs { BrowserTab, css, wait }
 
-import ./player { open_room, undone_count }
+import ./player { button, is_casting, open_room, undone_count }
 
 with test_tabs
-
-const button = "Hold to rewind"
-
-fn is_casting(tab: BrowserTab) -> Bool { tab.attribute(button, "aria-pressed") == "true" }
 
 test "a second finger that brushes the button doesn't stop the spell" {
   set_time_limit(120s)

@@ -1,7 +1,7 @@
 // The knitting and the supper are precious, with or without their scarf and dumplings.
 import test_tabs { css, role }
 
-import ./player { open_room, result_of, rewind }
+import ./player { button, caption, hearts, open_room, result_of, rewind }
 
 with test_tabs
 
@@ -9,7 +9,7 @@ const lost_supper = "1 of 3 stars. Mended, at a price. You lost the supper."
 
 test "turning the supper into a pumpkin earns one star, and sparing it earns three" {
   tab = open_room(:thursday, 173)
-  expect tab.texts(css("#hearts li"))
+  expect hearts(tab)
     == ["the teapot", "the supper", "your homework", "the knitting", "the dormouse"]
   rewind(tab, "Supper", count: 3)
   expect result_of(tab) == lost_supper
@@ -32,7 +32,7 @@ test "knitting with no scarf has a heart, and the round goes on once that's lost
   expect tab.count(css("#bead-6 .precious")) == 1
   expect tab.count(css("#shelf-knitting .keepsake")) == 0
   tab.hover(css("#bead-6"))
-  expect tab.texts(css(".caption p")) == [
+  expect caption(tab) == [
     "Knitting: Cast on to the needles",
     "3 rewinds would undo 4 events, mending 2 accidents and losing the knitting.",
   ]
@@ -40,7 +40,7 @@ test "knitting with no scarf has a heart, and the round goes on once that's lost
 
   rewind(tab, "Knitting", count: 3)
   expect tab.texts(css("#hearts del")) == ["the knitting"]
-  expect tab.is_visible("Hold to rewind")
+  expect tab.is_visible(button)
 }
 
 test "dumplings keep the supper's only heart, and an owl with none may be unmade" {
@@ -58,6 +58,6 @@ test "dumplings keep the supper's only heart, and an owl with none may be unmade
 test "unmaking more of a supper that's lost isn't called losing nothing precious" {
   tab = open_room(:monday, 1)
   rewind(tab, "Supper", count: 3)
-  expect tab.texts(css(".caption p"))
+  expect caption(tab)
     == ["Supper: Simmered", "That undid 1 event, mending nothing and losing nothing else precious."]
 }

@@ -1,14 +1,8 @@
-import test_tabs { BrowserTab, css }
+import test_tabs { css }
 
-import ./evenings { Evening }
-import ./player { follow_answer, open_room, result_of, rewind }
+import ./player { caption, follow_answer, open_room, result_of, rewind, stars_shown }
 
 with test_tabs
-
-fn forecast_of(tab: BrowserTab, id: Int) -> List<Text> {
-  tab.hover(css("#bead-{id}"))
-  tab.texts(css(".caption p"))
-}
 
 // In Dusk 1, event 11 is the frog's becoming a tadpole, and 12 is his flaw.
 test "at Dusk the answer undoes the one flaw, and leads on to Midnight" {
@@ -16,7 +10,8 @@ test "at Dusk the answer undoes the one flaw, and leads on to Midnight" {
   tab = open_room(:dusk, 1)
   expect tab.count(css(".shelf")) == 6 and tab.count(css(".bead .flaw")) == 1
   expect tab.is_visible("The wizard is 36 s away") and tab.is_visible("0 rewinds, par 3")
-  expect forecast_of(tab, 12) == [
+  tab.hover(css("#bead-12"))
+  expect caption(tab) == [
     "Frog: Grew two left feet",
     "2 rewinds would undo 6 events, mending 4 accidents and losing nothing precious.",
   ]
@@ -32,7 +27,8 @@ test "at Dusk the answer undoes the one flaw, and leads on to Midnight" {
 test "one rewind past the flaw that must go loses another thing's heart" {
   set_time_limit(120s)
   tab = open_room(:dusk, 1)
-  expect forecast_of(tab, 11)[1]
+  tab.hover(css("#bead-11"))
+  expect caption(tab)[1]
     == "3 rewinds would undo 8 events, mending 4 accidents and losing your homework."
   rewind(tab, "Frog", count: 3)
   rewind(tab, "Teapot")
@@ -45,10 +41,12 @@ test "at Midnight the answer leaves the shared flaw standing, and undoes the oth
   tab = open_room(:midnight, 1)
   expect tab.count(css(".shelf")) == 7 and tab.is_visible("The wizard is 50 s away")
   expect tab.count(css(".bead .flaw")) == 2 and tab.count(css("#bead-6 .flaw, #bead-8 .flaw")) == 2
-  expect forecast_of(tab, 6)[1]
+  tab.hover(css("#bead-6"))
+  expect caption(tab)[1]
     == "1 rewind would undo 5 events, mending 2 accidents and losing the crown."
   expect tab.count(css(".entry .precious")) == 0
-  expect forecast_of(tab, 8)[1].ends_with("losing nothing precious.")
+  tab.hover(css("#bead-8"))
+  expect caption(tab)[1].ends_with("losing nothing precious.")
   expect tab.count(css(".entry .precious")) == 0
 
   follow_answer(tab)
@@ -61,7 +59,8 @@ test "at Midnight the answer leaves the shared flaw standing, and undoes the oth
 test "at Dawn the best-looking forecast costs a star, and the answer earns all three" {
   set_time_limit(120s)
   tab = open_room(:dawn, 1)
-  expect forecast_of(tab, 23)[1]
+  tab.hover(css("#bead-23"))
+  expect caption(tab)[1]
     == "1 rewind would undo 4 events, mending 3 accidents and losing nothing precious."
   for label in ["Owl", "Owl", "Teapot", "Broom", "Broom"] { rewind(tab, label) }
   expect result_of(tab)
@@ -76,10 +75,6 @@ test "at Dawn the best-looking forecast costs a star, and the answer earns all t
 
 const perfect_week =
   `"monday":3,"tuesday":3,"wednesday":3,"thursday":3,"friday":3,"saturday":3,"sunday":3`
-
-fn stars_shown(tab: BrowserTab) -> List<Int> {
-  Evening.all.map(evening => tab.count(css("#evening-{evening.name} .earned")))
-}
 
 test "a week that was saved before the nights is kept, and a bare address goes on to Dusk" {
   tab = open_room(:monday, 1)

@@ -1,10 +1,8 @@
 import test_tabs { BrowserTab, css, role, wait }
 
 import ./evenings { Evening }
-import ./player {
-  hearts, long_sides, off_screen, open_on_screen, open_room, result_of, rewind, short_sides,
-  undone_count,
-}
+import ./player { button, hearts, is_casting, open_room, result_of, rewind, undone_count }
+import ./screen { long_sides, out_of_sight, scroll_to_bottom, short_sides }
 
 with test_tabs
 
@@ -14,18 +12,18 @@ test "the fullest room fits a phone, with the button and the wizard's road on th
   tab.resize(360, 760)
   expect not tab.overflows_horizontally(css("html"))
   road = tab.bounding_box(css(".road"))
-  expect tab.bounding_box("Hold to rewind").y < road.y and road.y + road.height <= 760.0
+  expect tab.bounding_box(button).y < road.y and road.y + road.height <= 760.0
 }
 
 test "a touch that's interrupted lets go of the spell" {
   set_time_limit(120s)
   tab = open_room(:monday, 1)
   tab.resize(390, 800)
-  tab.finger_down("Hold to rewind", 100, 20)
+  tab.finger_down(button, 100, 20)
   wait(700ms)
   tab.cancel_touch()
   wait(1s)
-  expect undone_count(tab) == 1 and tab.attribute("Hold to rewind", "aria-pressed") == "false"
+  expect undone_count(tab) == 1 and not is_casting(tab)
 }
 
 test "a tapped bead's forecast stays until the next spell" {
@@ -35,7 +33,7 @@ test "a tapped bead's forecast stays until the next spell" {
   tab.tap(css("#bead-14"))
   forecast = "1 rewind would undo 3 events, mending 2 accidents and losing nothing precious."
   expect tab.is_visible(forecast)
-  tab.tap("Hold to rewind")
+  tab.tap(button)
   expect not tab.is_visible(forecast)
 }
 
@@ -49,7 +47,7 @@ test "a phone on its side shows the whole room and the button at once" {
   set_time_limit(120s)
   tab = open_room(:sunday, 1)
   tab.resize(844, 340)
-  expect fit_together(tab, css(".stage"), "Hold to rewind", 340)
+  expect fit_together(tab, css(".stage"), button, 340)
 }
 
 test "upright or on its side, a screen shows the room with the button, and then with the verdict" {
@@ -69,17 +67,10 @@ test "upright or on its side, a screen shows the room with the button, and then 
   }
 }
 
-// The parts of the game that aren't wholly on the screen, as it's scrolled now.
-fn out_of_sight(tab: BrowserTab, width: Int, height: Int) -> List<Text> {
-  var parts: List<Text> = [".stage", "#hold"]
-  if height < width and height <= 512 { parts += [".clock [role=timer]", ".clock .rewinds"] }
-  off_screen(tab, parts, width, height)
-}
-
 test "a phone on its side opens with the room and the button in sight, and so does each new round" {
   set_time_limit(120s)
   (width, height) = each((844, 390), (568, 320))
-  tab = open_on_screen("/?evening=sunday&room=42", width, height)
+  tab = open_room(:sunday, 42, size: (width, height))
   expect out_of_sight(tab, width, height) == []
   for control in ["Restart", "New room"] {
     tab.click(control)
@@ -90,7 +81,7 @@ test "a phone on its side opens with the room and the button in sight, and so do
 test "a phone on its side shows the seconds left, the rewinds and par all through a round" {
   set_time_limit(180s)
   (width, height) = each((844, 390), (568, 320))
-  tab = open_on_screen("/?evening=sunday&room=42", width, height)
+  tab = open_room(:sunday, 42, size: (width, height))
   for at, label in ["Cat", "Cat", "Supper", "Supper"] {
     rewind(tab, label)
     expect out_of_sight(tab, width, height) == []
@@ -105,9 +96,10 @@ test "a phone on its side shows the seconds left, the rewinds and par all throug
 
 test "the one clock is by the button on a phone, either way round, and in the ledger on a desktop" {
   set_time_limit(120s)
-  tab = open_on_screen("/?evening=monday&room=1", 390, 844)
+  tab = open_room(:monday, 1, size: (390, 844))
   for (width, height, home) in [
-    (844, 390, ".console"), (390, 844, ".console"), (1280, 800, ".panel"),
+    (844, 390, ".console"), (568, 320, ".console"), (897, 512, ".console"), (390, 844, ".console"),
+    (1280, 800, ".panel"),
   ] {
     tab.resize(width, height)
     expect tab.texts(role(:timer)).size == 1
@@ -118,33 +110,31 @@ test "the one clock is by the button on a phone, either way round, and in the le
 test "on any screen, however a room begins, it and the button are in sight" {
   set_time_limit(180s)
   (width, height) = each((568, 320), (897, 512), (897, 513), (667, 545), (320, 568), (1280, 800))
-  tab = open_on_screen("/?evening=monday&room=1", width, height)
+  tab = open_room(:monday, 1, size: (width, height))
   expect out_of_sight(tab, width, height) == []
   for control in ["Try again", "On to Tuesday"] {
     rewind(tab, "Cozy")
     tab.focus(control)
-    scroll_to_histories(tab)
+    scroll_to_bottom(tab)
     tab.press("enter")
     expect out_of_sight(tab, width, height) == []
   }
 
   for control in ["Sunday, 0 of 3 stars", "Restart", "New room"] {
     tab.focus(control)
-    scroll_to_histories(tab)
+    scroll_to_bottom(tab)
     tab.press("enter")
     expect out_of_sight(tab, width, height) == []
   }
 
-  scroll_to_histories(tab)
+  scroll_to_bottom(tab)
   tab.reload()
   expect out_of_sight(tab, width, height) == []
 }
 
-fn scroll_to_histories(tab: BrowserTab) { tab.hover(css(".histories li:last-child")) }
-
 test "on the smallest phone, all ten can be chosen, and no label runs into the next" {
   set_time_limit(120s)
-  tab = open_on_screen("/?evening=monday&room=1", 320, 568)
+  tab = open_room(:monday, 1, size: (320, 568))
   for evening in Evening.all {
     tab.click("{evening.label}, 0 of 3 stars")
     expect tab.texts(css(".room"))[0].starts_with(evening.label)
@@ -154,22 +144,20 @@ test "on the smallest phone, all ten can be chosen, and no label runs into the n
 
   buttons = tab.bounding_boxes(css("nav button"))
   expect buttons.size == 10
-  for at, button in buttons {
-    expect not buttons[..at].any(other => other.overlaps(button))
-  }
+  for at, box in buttons { expect not buttons[..at].any(other => other.overlaps(box)) }
 }
 
 test "a screen that has room for everything isn't scrolled" {
   set_time_limit(120s)
   (width, height) = each((390, 800), (1280, 800))
-  tab = open_on_screen("/?evening=sunday&room=42", width, height)
+  tab = open_room(:sunday, 42, size: (width, height))
   tab.click("Restart")
   expect tab.bounding_box(css(".page")).y == 0.0
 }
 
 test "on the smallest phone, a favorite is chosen by touch, and the room is won around it" {
   set_time_limit(120s)
-  tab = open_on_screen("/?evening=dawn&room=1", 320, 568)
+  tab = open_room(:dawn, 1, size: (320, 568))
   for label in ["Moonflower", "Candle", "Cozy"] {
     tab.tap(role(:tab, label))
     tab.tap("Favorite")
@@ -185,7 +173,7 @@ test "on the smallest phone, a favorite is chosen by touch, and the room is won 
 
 test "on the smallest phone, the reason why a thing can't be the favorite is in sight" {
   set_time_limit(120s)
-  tab = open_on_screen("/?evening=dawn&room=1", 320, 568)
+  tab = open_room(:dawn, 1, size: (320, 568))
   tab.tap(role(:tab, "Broom"))
   tab.tap("Favorite")
   sentence = tab.bounding_box(css("#refusal"))
@@ -194,7 +182,7 @@ test "on the smallest phone, the reason why a thing can't be the favorite is in 
 
 test "where the button is beside the caption, the clock's two figures don't run together" {
   set_time_limit(120s)
-  tab = open_on_screen("/?evening=sunday&room=1", 667, 545, has_touch: true)
+  tab = open_room(:sunday, 1, size: (667, 545), has_touch: true)
   timer = tab.bounding_box(role(:timer))
   expect tab.bounding_box(css(".rewinds")).x >= timer.x + timer.width + 10.0
 }

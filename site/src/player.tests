@@ -1,49 +1,26 @@
-// Steps that the page tests share.
-import test_tabs { BrowserTab, css, open_blank_tab, open_tab, wait }
+// The steps and questions that the page tests share. Those about the screen are in screen.tests.
+import test_tabs { BrowserTab, css, open_blank_tab, role, wait }
 
 import ./evenings { Evening }
 import ./things { Thing }
 
-// Sound would move each test to Chromium, which is much slower, so the room opens muted.
-pub fn open_room(evening: Evening, number: Int) -> BrowserTab {
-  tab = open_tab("/?evening={evening.name}&room={number}")
-  tab.set_frame_rate(20)
-  tab.store(:local, "is_muted", "true")
-  tab
-}
+pub const button = "Hold to rewind"
 
-// These lie on both sides of each size at which the styles change, from the smallest phone up.
-pub const short_sides = [320, 390, 512, 513, 544, 545, 800]
-pub const long_sides = [568, 667, 896, 897, 1280]
-
-// The screen has its size before the page loads.
-pub fn open_on_screen(
-  address: Str,
-  width: Int,
-  height: Int,
+// Sound would move each test to Chromium, which is much slower, so the room opens muted. The screen
+// has its size before the page loads.
+pub fn open_room(
+  evening: Evening,
+  number: Int,
+  size: (Int, Int)? = none,
   has_touch: Bool = false,
 ) -> BrowserTab {
   tab = open_blank_tab()
   if has_touch { tab.add_touch_screen() }
-  tab.resize(width, height)
+  if size is some((width, height)) { tab.resize(width, height) }
   tab.set_frame_rate(20)
   tab.store(:local, "is_muted", "true")
-  tab.visit(address)
+  tab.visit("/?evening={evening.name}&room={number}")
   tab
-}
-
-// The parts that aren't wholly on the screen, as it's scrolled now.
-pub fn off_screen(tab: BrowserTab, parts: [Text], width: Int, height: Int) -> List<Text> {
-  parts.filter(part => {
-    box = tab.bounding_box(css(part))
-    box.x < 0.0 or box.y < 0.0 or box.x + box.width > F64(width) or box.y + box.height > F64(height)
-  })
-}
-
-// Scrolls the page until a part is `y` pixels from the top of the screen, or as near as it can be.
-pub fn scroll_until(tab: BrowserTab, part: Str, y: F64) {
-  tab.hover(css(part))
-  tab.scroll_by(css(part), 0.0, tab.bounding_box(css(part)).y - y)
 }
 
 // Waits for the wand to reach the near edge of a thing.
@@ -64,6 +41,16 @@ pub fn rewind(tab: BrowserTab, label: Str, count: Int = 1) {
   wait([700ms, 1150ms, 1480ms, 1740ms][count - 1])
   tab.key_up("space")
 }
+
+pub fn is_casting(tab: BrowserTab) -> Bool { tab.attribute(button, "aria-pressed") == "true" }
+
+// The selector for a line of the history that's open, counting from 0.
+pub fn line(at: Int) -> Text { ".histories li:nth-child({at + 1}) .entry" }
+
+// A heading, and then a forecast or a report.
+pub fn caption(tab: BrowserTab) -> List<Text> { tab.texts(css(".caption p")) }
+
+pub const opening_words = "The wizard's teapot is in pieces, and he's due home."
 
 pub fn undone_count(tab: BrowserTab) -> Int { tab.count(css(".bead.undone")) }
 
@@ -86,3 +73,13 @@ pub fn follow_answer(tab: BrowserTab) {
 
 // What's listed under Spare.
 pub fn hearts(tab: BrowserTab) -> List<Text> { tab.texts(css("#hearts li")) }
+
+pub fn toggle_favorite(tab: BrowserTab, label: Str) {
+  tab.click(role(:tab, label))
+  tab.click("Favorite")
+}
+
+// The best stars of each evening, from Monday to Dawn.
+pub fn stars_shown(tab: BrowserTab) -> List<Int> {
+  Evening.all.map(evening => tab.count(css("#evening-{evening.name} .earned")))
+}

@@ -5,12 +5,11 @@ import ./dealer
 import ./evenings { Evening }
 import ./events
 import ./forecast
-import ./player { off_screen, open_on_screen, scroll_until, short_sides }
+import ./player { caption, line, open_room }
 import ./room { Room }
+import ./screen { obstacles, off_screen, scroll_to_bottom, scroll_until, short_sides }
 
 with test_tabs
-
-fn caption(tab: BrowserTab) -> List<Text> { tab.texts(css(".caption p")) }
 
 // What the caption should say of an event, before any rewind.
 fn foretold(room: Room, id: Int) -> List<Text> {
@@ -30,33 +29,14 @@ const devices = [
   Device { width: 1280, height: 800, has_touch: false },
 ]
 
-fn Device.open(self, evening: Evening) -> BrowserTab {
-  open_on_screen("/?evening={evening.name}&room=1", @width, @height, has_touch: @has_touch)
-}
-
 fn Device.choose(self, tab: BrowserTab, target: Str) {
   if @has_touch { tab.tap(target) } else { tab.hover(target) }
-}
-
-// A line of the history that's open, counting from 0.
-fn line(at: Int) -> Text { ".histories li:nth-child({at + 1}) .entry" }
-
-fn scroll_to_bottom(tab: BrowserTab) { scroll_until(tab, ".histories h3", -1000.0) }
-
-// What keeps the chosen bead or line from being seen with its whole forecast.
-fn obstacles(tab: BrowserTab, chosen: Str, width: Int, height: Int) -> List<Text> {
-  var found = off_screen(tab, [chosen, ".forecast"], width, height)
-  if tab.bounding_box(css(".forecast")).overlaps(tab.bounding_box(css(chosen))) {
-    found.push("the forecast covers it")
-  }
-
-  found
 }
 
 test "a tap on a first bead gives its forecast, and one on a picture opens its history" {
   set_time_limit(120s)
   (width, height) = each((390, 844), (320, 568))
-  tab = open_on_screen("/?evening=monday&room=1", width, height, has_touch: true)
+  tab = open_room(:monday, 1, size: (width, height), has_touch: true)
   tab.tap(css("#bead-2"))
   expect caption(tab) == [
     "Cozy: Wool spun into yarn",
@@ -71,7 +51,8 @@ test "a tap on a first bead gives its forecast, and one on a picture opens its h
 test "every bead gives its own forecast, and every picture opens its own history" {
   set_time_limit(120s)
   (evening, device) = (each(Evening.sunday, Evening.dawn), each(devices))
-  (room, tab) = (dealer.deal(evening, 1), device.open(evening))
+  room = dealer.deal(evening, 1)
+  tab = open_room(evening, 1, size: (device.width, device.height), has_touch: device.has_touch)
   for id in 0..room.start.events.size {
     device.choose(tab, css("#bead-{id}"))
     expect caption(tab) == foretold(room, id)
@@ -90,7 +71,8 @@ test "every bead gives its own forecast, and every picture opens its own history
 test "every line of every history gives its own forecast, in sight" {
   set_time_limit(120s)
   (evening, device) = (each(Evening.sunday, Evening.dawn), each(devices))
-  (room, tab) = (dealer.deal(evening, 1), device.open(evening))
+  room = dealer.deal(evening, 1)
+  tab = open_room(evening, 1, size: (device.width, device.height), has_touch: device.has_touch)
   for thing in room.things {
     tab.tap(role(:tab, thing.label))
     for at, id in events.history_of(room.start.events, thing) {
@@ -103,7 +85,7 @@ test "every line of every history gives its own forecast, in sight" {
 
 test "at the bottom of the smallest phone's page, the third tap chooses the third line" {
   set_time_limit(120s)
-  tab = open_on_screen("/?evening=sunday&room=1", 320, 568, has_touch: true)
+  tab = open_room(:sunday, 1, size: (320, 568), has_touch: true)
   tab.tap(role(:tab, "Knitting"))
   scroll_to_bottom(tab)
   for at in 0..3 { tab.tap(css(line(at))) }
@@ -116,7 +98,8 @@ test "choosing a bead or a line moves nothing under the finger or the mouse" {
   set_time_limit(120s)
   device =
     each(Device { width: 320, height: 1000 }, Device { width: 897, height: 660, has_touch: false })
-  (room, tab) = (dealer.deal(:sunday, 1), device.open(:sunday))
+  room = dealer.deal(:sunday, 1)
+  tab = open_room(:sunday, 1, size: (device.width, device.height), has_touch: device.has_touch)
 
   // This is where the page would slip if it got any shorter.
   scroll_to_bottom(tab)
@@ -135,7 +118,7 @@ test "choosing a bead or a line moves nothing under the finger or the mouse" {
 
 test "a finger gets the line that it came down on, even if the page moves before it lifts" {
   set_time_limit(120s)
-  tab = open_on_screen("/?evening=monday&room=1", 320, 568, has_touch: true)
+  tab = open_room(:monday, 1, size: (320, 568), has_touch: true)
   scroll_to_bottom(tab)
   tab.finger_down(css(line(1)), 100, 13)
   tab.resize(320, 594)
@@ -145,7 +128,7 @@ test "a finger gets the line that it came down on, even if the page moves before
 
 test "a resting mouse chooses nothing when the focus or a press scrolls the page under it" {
   set_time_limit(120s)
-  tab = open_on_screen("/?evening=monday&room=1", 1093, 500)
+  tab = open_room(:monday, 1, size: (1093, 500))
 
   // The history's last line comes under the one, and the other is a bead.
   (x, y) = each((500.0, 680.0), (500.0, 255.0))
@@ -159,7 +142,7 @@ test "a resting mouse chooses nothing when the focus or a press scrolls the page
 test "in a short window, Tab shows a line together with its forecast" {
   set_time_limit(120s)
   (width, height) = each((1093, 500), (844, 390))
-  tab = open_on_screen("/?evening=monday&room=1", width, height)
+  tab = open_room(:monday, 1, size: (width, height))
   tab.press_in("Favorite", "tab")
   expect tab.is_focused(css(".entry", text: "Thrown on the wheel"))
   expect caption(tab)[1]
@@ -171,7 +154,7 @@ test "in a short window, Tab shows a line together with its forecast" {
 test "on any screen, a long forecast is in sight with its bead or line at the top, middle or bottom" {
   set_time_limit(180s)
   short = each(short_sides)
-  tab = open_on_screen("/?evening=sunday&room=16", 1280, 800)
+  tab = open_room(:sunday, 16, size: (1280, 800))
   for long in [568, 896, 897].filter(long => long > short) {
     for (width, height) in [(short, long), (long, short)] {
       tab.resize(width, height)
@@ -190,7 +173,7 @@ test "on any screen, a long forecast is in sight with its bead or line at the to
 
 test "a pinned forecast has nothing over it, and a tap, a turn or scrolling away takes it down" {
   set_time_limit(120s)
-  tab = open_on_screen("/?evening=monday&room=1", 320, 568, has_touch: true)
+  tab = open_room(:monday, 1, size: (320, 568), has_touch: true)
   tab.tap(css("#bead-2"))
   pinned = tab.bounding_box(css(".at-top"))
 

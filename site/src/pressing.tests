@@ -1,24 +1,14 @@
 // What's in sight while the wizard walks.
-import test_tabs { BrowserTab, css, role, wait }
+import test_tabs { css, role, wait }
 
-import ./player {
-  await_wand, long_sides, off_screen, open_on_screen, result_of, rewind, scroll_until, short_sides,
-  undone_count,
-}
+import ./player { await_wand, button, is_casting, open_room, result_of, rewind, undone_count }
+import ./screen { long_sides, out_of_sight, scroll_until, short_sides }
 
 with test_tabs
 
-const button = "Hold to rewind"
-
-fn out_of_sight(tab: BrowserTab, width: Int, height: Int) -> List<Text> {
-  off_screen(tab, [".stage", "#hold", "[role=timer]"], width, height)
-}
-
-fn is_casting(tab: BrowserTab) -> Bool { tab.attribute(button, "aria-pressed") == "true" }
-
 test "a finger on the button after choosing a favorite brings the room back, and holds till it lifts" {
   set_time_limit(120s)
-  tab = open_on_screen("/?evening=dawn&room=1", 320, 568, has_touch: true)
+  tab = open_room(:dawn, 1, size: (320, 568), has_touch: true)
   tab.tap(role(:tab, "Cozy"))
   tab.tap("Favorite")
   scroll_until(tab, "#hold", 10.0)
@@ -39,7 +29,7 @@ test "a finger on the button after choosing a favorite brings the room back, and
 
 test "turning the phone during a round keeps the room, the button and the seconds left in sight" {
   set_time_limit(120s)
-  tab = open_on_screen("/?evening=sunday&room=42", 390, 844, has_touch: true)
+  tab = open_room(:sunday, 42, size: (390, 844), has_touch: true)
   for (width, height) in [(844, 390), (390, 844)] {
     rewind(tab, "Cat")
     tab.resize(width, height)
@@ -53,7 +43,7 @@ test "turning the phone during a round keeps the room, the button and the second
 test "a short upright phone shows the seconds left at the first press" {
   set_time_limit(120s)
   (width, height) = each((390, 664), (375, 553))
-  tab = open_on_screen("/?evening=monday&room=1", width, height, has_touch: true)
+  tab = open_room(:monday, 1, size: (width, height), has_touch: true)
   tab.finger_down(button, 100, 20)
   expect tab.texts(role(:timer)) == ["He's home in 20 s"]
   expect out_of_sight(tab, width, height) == []
@@ -62,7 +52,7 @@ test "a short upright phone shows the seconds left at the first press" {
 test "in a short window, Space brings the room back from the histories" {
   set_time_limit(120s)
   (width, height) = each((1093, 500), (844, 390))
-  tab = open_on_screen("/?evening=monday&room=1", width, height)
+  tab = open_room(:monday, 1, size: (width, height))
   tab.press_in("Favorite", "tab")
   expect tab.is_focused(css(".entry", text: "Thrown on the wheel"))
   tab.press("space")
@@ -72,7 +62,7 @@ test "in a short window, Space brings the room back from the histories" {
 test "on any screen, however it's scrolled, a press or a turn shows all that's needed to play" {
   set_time_limit(180s)
   short = each(short_sides)
-  tab = open_on_screen("/?evening=sunday&room=1", 1280, 800)
+  tab = open_room(:sunday, 1, size: (1280, 800))
   for long in long_sides.filter(long => long > short) {
     tab.resize(short, long)
     for (width, height) in [(long, short), (short, long)] {
@@ -92,7 +82,7 @@ test "on any screen, however it's scrolled, a press or a turn shows all that's n
 test "the button stays put all through a hold, whatever the caption reports, and holds through a turn" {
   set_time_limit(180s)
   (width, height) = each((320, 568), (568, 320), (568, 545), (897, 513))
-  tab = open_on_screen("/?evening=monday&room=1", width, height, has_touch: true)
+  tab = open_room(:monday, 1, size: (width, height), has_touch: true)
   await_wand(tab, "Cozy")
   tab.finger_down(button, 100, 20)
   wait(200ms)
@@ -109,7 +99,7 @@ test "the button stays put all through a hold, whatever the caption reports, and
 // A phone's address bar changes the window's height as the page is scrolled.
 test "between presses, and once the round is over, the page stays where it's scrolled" {
   set_time_limit(120s)
-  tab = open_on_screen("/?evening=monday&room=1", 320, 620)
+  tab = open_room(:monday, 1, size: (320, 620))
   tab.press("space")
   scroll_until(tab, "#hold", 10.0)
   scrolled = tab.bounding_box(css(".stage")).y
@@ -125,7 +115,7 @@ test "between presses, and once the round is over, the page stays where it's scr
 
 test "a tap on the button doesn't also click what the page brings under the finger" {
   set_time_limit(120s)
-  tab = open_on_screen("/?evening=monday&room=1", 320, 568, has_touch: true)
+  tab = open_room(:monday, 1, size: (320, 568), has_touch: true)
   scroll_until(tab, "#hold", 60.0)
   tab.finger_down(button, 152, 30)
   tab.finger_up()

@@ -1,7 +1,7 @@
 import test_tabs { BrowserTab, wait }
 
 import ./evenings { Evening }
-import ./player { await_wand, open_room, undone_count }
+import ./player { await_wand, button, open_room, undone_count }
 
 with test_tabs, Speaker = FakeSpeaker {}
 
@@ -39,7 +39,7 @@ type Input = finger | space
 fn rewind_once(tab: BrowserTab, label: Str, input: Input) {
   await_wand(tab, label)
   if input == :finger {
-    tab.finger_down("Hold to rewind", 50, 20)
+    tab.finger_down(button, 50, 20)
     wait(700ms)
     Speaker.is_allowed = true
     tab.finger_up()

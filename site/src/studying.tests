@@ -1,6 +1,6 @@
 import test_tabs { css, role, wait }
 
-import ./player { await_wand, open_room, rewind, undone_count }
+import ./player { await_wand, caption, line, open_room, opening_words, rewind, undone_count }
 
 with test_tabs
 
@@ -23,7 +23,7 @@ test "pointing at a bead marks exactly the beads that rewinding to it then undoe
   set_time_limit(120s)
   tab = open_room(:monday, 1)
   tab.hover(css("#bead-2"))
-  expect tab.texts(css(".caption p")) == [
+  expect caption(tab) == [
     "Cozy: Wool spun into yarn",
     "4 rewinds would undo 13 events, mending 2 accidents and losing the supper, the knitting and the shoelaces.",
   ]
@@ -51,7 +51,7 @@ test "left alone, the beads show what the wand would undo next" {
 test "the caption reports the last rewind" {
   tab = open_room(:monday, 1)
   rewind(tab, "Supper", count: 2)
-  expect tab.texts(css(".caption p")) == [
+  expect caption(tab) == [
     "Supper: Topped with dumplings",
     "That undid 1 event, mending nothing and losing the supper.",
   ]
@@ -62,7 +62,7 @@ test "an event that's being looked at isn't carried into a smaller room" {
   tab = open_room(:sunday, 1)
   tab.hover(css("#bead-35"))
   tab.press_in(css("#evening-monday"), "enter")
-  expect tab.is_visible("The wizard's teapot is in pieces, and he's due home.")
+  expect tab.is_visible(opening_words)
   expect undone_count(tab) == 0
 }
 
@@ -101,9 +101,9 @@ test "a line that's been undone says so, and marks no bead as about to go" {
   rewind(tab, "Boots")
   tab.click(role(:tab, "Boots"))
   expect tab.count(css(".bead.doomed")) > 0
-  tab.hover(css(".histories li:nth-child(3) .entry"))
+  tab.hover(css(line(2)))
   laces = "Boots: Given new shoelaces, plaited from the cozy's yarn"
-  expect tab.texts(css(".caption p")) == [laces, "This has been undone, so it never happened."]
+  expect caption(tab) == [laces, "This has been undone, so it never happened."]
   expect tab.texts(css(".caption .undone")) == [laces] and tab.count(css(".bead.doomed")) == 0
 }
 
@@ -121,25 +121,23 @@ test "once the knitting is lost, a forecast loses nothing else precious, or name
   tab = open_room(:monday, 1)
   rewind(tab, "Knitting", count: 2)
   tab.hover(css("#bead-14"))
-  expect tab.texts(css(".caption p")) == [
+  expect caption(tab) == [
     "Cozy: Left with a loop hanging loose",
     "1 rewind would undo 3 events, mending 2 accidents and losing nothing else precious.",
   ]
 
   tab.hover(css("#bead-2"))
-  expect tab.texts(css(".caption p")) == [
+  expect caption(tab) == [
     "Cozy: Wool spun into yarn",
     "4 rewinds would undo 11 events, mending 2 accidents and losing the supper and the shoelaces.",
   ]
 }
 
-const opening_words = "The wizard's teapot is in pieces, and he's due home."
-
 test "the caption goes back as the mouse leaves a bead, whose history stays open" {
   set_time_limit(120s)
   tab = open_room(:monday, 1)
   tab.hover(css("#bead-2"))
-  expect tab.texts(css(".caption p"))[0] == "Cozy: Wool spun into yarn"
+  expect caption(tab)[0] == "Cozy: Wool spun into yarn"
   tab.hover(css("h1"))
   expect tab.texts(css(".caption .heading")) == [opening_words]
   expect tab.texts(css(".histories h3")) == ["Cozy, once a sheep"]
@@ -149,7 +147,7 @@ test "the caption goes back as the focus leaves a line" {
   set_time_limit(120s)
   tab = open_room(:monday, 1)
   tab.press_in("Favorite", "tab")
-  expect tab.texts(css(".caption p"))[0] == "Teapot: Thrown on the wheel"
+  expect caption(tab)[0] == "Teapot: Thrown on the wheel"
   tab.press("shift+tab")
   expect tab.texts(css(".caption .heading")) == [opening_words]
   expect tab.texts(css(".histories h3")) == ["Teapot, once a lump of clay"]

@@ -2,7 +2,7 @@ import test_tabs { css, open_tab }
 
 import ./dealer
 import ./evenings { Evening }
-import ./player { open_room, rewind, undone_count }
+import ./player { open_room, rewind, stars_shown, undone_count }
 import ./threads
 
 with test_tabs
@@ -83,8 +83,7 @@ test "two tabs that are open at once each save their stars, under the evening th
   rewind(one, "Supper")
   rewind(other, "Owl")
   for tab in [one, other, open_tab("/")] {
-    expect Evening.all.map(evening => tab.count(css("#evening-{evening.name} .earned")))
-      == [2, 3, 0, 0, 0, 0, 0, 0, 0, 0]
+    expect stars_shown(tab) == [2, 3, 0, 0, 0, 0, 0, 0, 0, 0]
   }
 }
 
@@ -100,8 +99,7 @@ test "a saved score that no round could earn is ignored, and the others are kept
   tab = open_room(:monday, 1)
   tab.store(:local, "progress", `{"best":{"monday":-1,"tuesday":99,"friday":2}}`)
   tab.visit("/")
-  expect Evening.all.map(evening => tab.count(css("#evening-{evening.name} .earned")))
-    == [0, 0, 0, 0, 2, 0, 0, 0, 0, 0]
+  expect stars_shown(tab) == [0, 0, 0, 0, 2, 0, 0, 0, 0, 0]
   expect tab.attribute(css("nav [aria-current=true]"), "aria-label") == "Monday, 0 of 3 stars"
 }
 

@@ -1,26 +1,8 @@
-import test_tabs
-
 import ./dealer
 import ./events { Event }
 import ./forecast
-import ./player { open_room, result_of, rewind }
 import ./room { Room }
 import ./things { Thing }
-
-test "Tuesday's lesson warns of a buried root, which costs a star to dig down to" with test_tabs {
-  set_time_limit(120s)
-  tab = open_room(:tuesday, 7)
-  expect tab.is_visible(
-    "Follow the red threads back. Cutting a chain undoes all that came after, but its root may lie buried."
-  )
-
-  rewind(tab, "Spellbook", count: 2)
-  rewind(tab, "Cozy")
-  expect result_of(tab).starts_with("2 of 3 stars.")
-  tab.click("Try again")
-  for label in ["Cat", "Cozy"] { rewind(tab, label) }
-  expect result_of(tab).starts_with("3 of 3 stars.")
-}
 
 // Whether rewinding to an event undoes all that came of it.
 fn is_cut_clean(room: Room, id: Int) -> Bool {

@@ -1,6 +1,6 @@
 import test_tabs { BrowserTab, css, open_tab, role, wait }
 
-import ./evenings { Evening }
+import ../evenings { Evening }
 import ./player {
   caption, follow_answer, hearts, is_casting, open_room, result_of, rewind, toggle_favorite,
 }

@@ -1,8 +1,8 @@
 // The steps and questions that the page tests share. Those about the screen are in screen.tests.
 import test_tabs { BrowserTab, css, open_blank_tab, role, wait }
 
-import ./evenings { Evening }
-import ./things { Thing }
+import ../evenings { Evening }
+import ../things { Thing }
 
 pub const button = "Hold to rewind"
 

@@ -1,12 +1,12 @@
 // Choosing a bead or a line, and reading its forecast, on screens of all sizes.
 import test_tabs { BrowserTab, css, role }
 
-import ./dealer
-import ./evenings { Evening }
-import ./events
-import ./forecast
+import ../dealer
+import ../evenings { Evening }
+import ../events
+import ../forecast
+import ../room { Room }
 import ./player { caption, line, open_room }
-import ./room { Room }
 import ./screen { obstacles, off_screen, scroll_to_bottom, scroll_until, short_sides }
 
 with test_tabs

@@ -1,9 +1,9 @@
 import test_tabs { css, open_tab }
 
-import ./dealer
-import ./evenings { Evening }
+import ../dealer
+import ../evenings { Evening }
+import ../threads
 import ./player { open_room, rewind, stars_shown, undone_count }
-import ./threads
 
 with test_tabs
 

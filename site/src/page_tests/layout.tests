@@ -1,6 +1,6 @@
 import test_tabs { BrowserTab, css, role, wait }
 
-import ./evenings { Evening }
+import ../evenings { Evening }
 import ./player { button, hearts, is_casting, open_room, result_of, rewind, undone_count }
 import ./screen { long_sides, out_of_sight, scroll_to_bottom, short_sides }
 

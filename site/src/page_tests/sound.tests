@@ -1,6 +1,7 @@
 import test_tabs { BrowserTab, wait }
 
-import ./evenings { Evening }
+import ../evenings { Evening }
+import ../speaker { Speaker }
 import ./player { await_wand, button, open_room, undone_count }
 
 with test_tabs, Speaker = FakeSpeaker {}

@@ -1,24 +1,13 @@
-// Choosing a bead or a line, and reading its forecast, on screens of all sizes.
+// Choosing a bead or a line, by mouse, finger or keyboard, and leaving it again.
 import test_tabs { BrowserTab, css, role }
 
 import ../dealer
 import ../evenings { Evening }
 import ../events
-import ../forecast
-import ../room { Room }
-import ./player { caption, line, open_room }
-import ./screen { obstacles, off_screen, scroll_to_bottom, scroll_until, short_sides }
+import ./player { button, caption, foretold, line, open_room }
+import ./screen { obstacles, off_screen, scroll_to_bottom }
 
 with test_tabs
-
-// What the caption should say of an event, before any rewind.
-fn foretold(room: Room, id: Int) -> List<Text> {
-  (told, outcome) = (room.start.events[id], forecast.rewinding_to(room.start, id))
-  [
-    "{told.thing.label}: {told.text}",
-    "{outcome.rewinds.with_noun("rewind", "rewinds")} would undo {outcome.summary(room)}.",
-  ]
-}
 
 data Device { width: Int, height: Int, has_touch: Bool = true }
 
@@ -139,54 +128,13 @@ test "a resting mouse chooses nothing when the focus or a press scrolls the page
   expect tab.count(css(".looked-at")) == 0
 }
 
-test "in a short window, Tab shows a line together with its forecast" {
+test "a tapped bead's forecast stays until the next spell" {
   set_time_limit(120s)
-  (width, height) = each((1093, 500), (844, 390))
-  tab = open_room(:monday, 1, size: (width, height))
-  tab.press_in("Favorite", "tab")
-  expect tab.is_focused(css(".entry", text: "Thrown on the wheel"))
-  expect caption(tab)[1]
-    == "3 rewinds would undo 3 events, mending 1 accident and losing the teapot."
-  expect obstacles(tab, line(0), width, height) == []
-}
-
-// Event 7 of Sunday 16 has the longest forecast in Sunday's first 600 rooms.
-test "on any screen, a long forecast is in sight with its bead or line at the top, middle or bottom" {
-  set_time_limit(180s)
-  short = each(short_sides)
-  tab = open_room(:sunday, 16, size: (1280, 800))
-  for long in [568, 896, 897].filter(long => long > short) {
-    for (width, height) in [(short, long), (long, short)] {
-      tab.resize(width, height)
-      for chosen in [Text("#bead-7"), line(0)] {
-        for y in [10, height / 2, height - 80] {
-          scroll_until(tab, chosen, F64(y))
-          tab.hover(css(chosen))
-          expect obstacles(tab, chosen, width, height) == []
-        }
-      }
-    }
-  }
-
-  expect caption(tab) == foretold(dealer.deal(:sunday, 16), 7)
-}
-
-test "a pinned forecast has nothing over it, and a tap, a turn or scrolling away takes it down" {
-  set_time_limit(120s)
-  tab = open_room(:monday, 1, size: (320, 568), has_touch: true)
-  tab.tap(css("#bead-2"))
-  pinned = tab.bounding_box(css(".at-top"))
-
-  // This step fails if something else is at the point.
-  for y in [10.0, pinned.height / 2.0, pinned.height - 10.0] {
-    for x in [10.0, pinned.width - 10.0] { tab.point_at(css(".forecast"), x, y) }
-  }
-
-  match each("tap", "turn", "scroll") {
-    "tap" => tab.tap(css(".forecast"))
-    "turn" => tab.resize(568, 320)
-    else => scroll_to_bottom(tab)
-  }
-
-  expect tab.count(css(".at-top, .at-bottom")) == 0
+  tab = open_room(:monday, 1)
+  tab.resize(390, 800)
+  tab.tap(css("#bead-14"))
+  forecast = "1 rewind would undo 3 events, mending 2 accidents and losing nothing precious."
+  expect tab.is_visible(forecast)
+  tab.tap(button)
+  expect not tab.is_visible(forecast)
 }

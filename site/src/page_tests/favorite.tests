@@ -222,3 +222,19 @@ test "unmaking more of a favorite that's lost isn't called losing nothing precio
   rewind(tab, "Owl")
   expect caption(tab)[1] == "That undid 1 event, mending nothing and losing nothing else precious."
 }
+
+test "on the smallest phone, a favorite is chosen by touch, and the room is won around it" {
+  set_time_limit(120s)
+  tab = open_room(:dawn, 1, size: (320, 568))
+  for label in ["Moonflower", "Candle", "Cozy"] {
+    tab.tap(role(:tab, label))
+    tab.tap("Favorite")
+    expect not tab.overflows_horizontally(css("html"))
+    expect 0.0 <= tab.bounding_box("Favorite").y < 568.0
+  }
+
+  expect hearts(tab) == ["the teapot", "the cozy", "your letter", "the bloom", "the crown"]
+  for label in ["Teapot", "Broom", "Broom", "Owl"] { rewind(tab, label) }
+  expect result_of(tab).starts_with("3 of 3 stars.")
+  expect tab.texts(css("#unmade")) == ["To make again: the broom."]
+}

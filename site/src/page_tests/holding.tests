@@ -102,3 +102,14 @@ test "an input that was down before an interruption doesn't keep the next spell 
   lift(tab, :space)
   expect not is_casting(tab)
 }
+
+test "a touch that's interrupted lets go of the spell" {
+  set_time_limit(120s)
+  tab = open_room(:monday, 1)
+  tab.resize(390, 800)
+  tab.finger_down(button, 100, 20)
+  wait(700ms)
+  tab.cancel_touch()
+  wait(1s)
+  expect undone_count(tab) == 1 and not is_casting(tab)
+}

@@ -1,8 +1,13 @@
-// What's in sight while the wizard walks.
+// What's in sight: the room, the button and the clock during play, and a forecast with its bead or
+// line.
 import test_tabs { css, role, wait }
 
-import ./player { await_wand, button, is_casting, open_room, result_of, rewind, undone_count }
-import ./screen { long_sides, out_of_sight, scroll_until, short_sides }
+import ../dealer
+import ./player {
+  await_wand, button, caption, foretold, is_casting, line, open_room, result_of, rewind,
+  undone_count,
+}
+import ./screen { long_sides, obstacles, out_of_sight, scroll_to_bottom, scroll_until, short_sides }
 
 with test_tabs
 
@@ -120,4 +125,125 @@ test "a tap on the button doesn't also click what the page brings under the fing
   tab.finger_down(button, 152, 30)
   tab.finger_up()
   expect out_of_sight(tab, 320, 568) == [] and tab.count(css(".looked-at")) == 0
+}
+
+test "a phone on its side opens with the room and the button in sight, and so does each new round" {
+  set_time_limit(120s)
+  (width, height) = each((844, 390), (568, 320))
+  tab = open_room(:sunday, 42, size: (width, height))
+  expect out_of_sight(tab, width, height) == []
+  for control in ["Restart", "New room"] {
+    tab.click(control)
+    expect out_of_sight(tab, width, height) == []
+  }
+}
+
+test "a phone on its side shows the seconds left, the rewinds and par all through a round" {
+  set_time_limit(180s)
+  (width, height) = each((844, 390), (568, 320))
+  tab = open_room(:sunday, 42, size: (width, height))
+  for at, label in ["Cat", "Cat", "Supper", "Supper"] {
+    rewind(tab, label)
+    expect out_of_sight(tab, width, height) == []
+    expect tab.texts(css(".rewinds")) == ["{(at + 1).with_noun("rewind", "rewinds")}, par 5"]
+    expect tab.texts(role(:timer))[0].starts_with("He's home in ")
+  }
+
+  rewind(tab, "Candle")
+  expect result_of(tab).starts_with("3 of 3 stars.") and tab.is_focused("On to Dusk")
+  expect tab.texts(css(".rewinds")) == ["5 rewinds, par 5"]
+}
+
+test "on any screen, however a room begins, it and the button are in sight" {
+  set_time_limit(180s)
+  (width, height) = each((568, 320), (897, 512), (897, 513), (667, 545), (320, 568), (1280, 800))
+  tab = open_room(:monday, 1, size: (width, height))
+  expect out_of_sight(tab, width, height) == []
+  for control in ["Try again", "On to Tuesday"] {
+    rewind(tab, "Cozy")
+    tab.focus(control)
+    scroll_to_bottom(tab)
+    tab.press("enter")
+    expect out_of_sight(tab, width, height) == []
+  }
+
+  for control in ["Sunday, 0 of 3 stars", "Restart", "New room"] {
+    tab.focus(control)
+    scroll_to_bottom(tab)
+    tab.press("enter")
+    expect out_of_sight(tab, width, height) == []
+  }
+
+  scroll_to_bottom(tab)
+  tab.reload()
+  expect out_of_sight(tab, width, height) == []
+}
+
+test "a screen that has room for everything isn't scrolled" {
+  set_time_limit(120s)
+  (width, height) = each((390, 800), (1280, 800))
+  tab = open_room(:sunday, 42, size: (width, height))
+  tab.click("Restart")
+  expect tab.bounding_box(css(".page")).y == 0.0
+}
+
+test "on the smallest phone, the reason why a thing can't be the favorite is in sight" {
+  set_time_limit(120s)
+  tab = open_room(:dawn, 1, size: (320, 568))
+  tab.tap(role(:tab, "Broom"))
+  tab.tap("Favorite")
+  sentence = tab.bounding_box(css("#refusal"))
+  expect sentence.height > 0.0 and sentence.y + sentence.height <= 568.0
+}
+
+test "in a short window, Tab shows a line together with its forecast" {
+  set_time_limit(120s)
+  (width, height) = each((1093, 500), (844, 390))
+  tab = open_room(:monday, 1, size: (width, height))
+  tab.press_in("Favorite", "tab")
+  expect tab.is_focused(css(".entry", text: "Thrown on the wheel"))
+  expect caption(tab)[1]
+    == "3 rewinds would undo 3 events, mending 1 accident and losing the teapot."
+  expect obstacles(tab, line(0), width, height) == []
+}
+
+// Event 7 of Sunday 16 has the longest forecast in Sunday's first 600 rooms.
+test "on any screen, a long forecast is in sight with its bead or line at the top, middle or bottom" {
+  set_time_limit(180s)
+  short = each(short_sides)
+  tab = open_room(:sunday, 16, size: (1280, 800))
+  for long in [568, 896, 897].filter(long => long > short) {
+    for (width, height) in [(short, long), (long, short)] {
+      tab.resize(width, height)
+      for chosen in [Text("#bead-7"), line(0)] {
+        for y in [10, height / 2, height - 80] {
+          scroll_until(tab, chosen, F64(y))
+          tab.hover(css(chosen))
+          expect obstacles(tab, chosen, width, height) == []
+        }
+      }
+    }
+  }
+
+  expect caption(tab) == foretold(dealer.deal(:sunday, 16), 7)
+}
+
+test "a pinned forecast has nothing over it, and a tap, a turn or scrolling away takes it down" {
+  set_time_limit(120s)
+  tab = open_room(:monday, 1, size: (320, 568), has_touch: true)
+  tab.tap(css("#bead-2"))
+  pinned = tab.bounding_box(css(".at-top"))
+
+  // This step fails if something else is at the point.
+  for y in [10.0, pinned.height / 2.0, pinned.height - 10.0] {
+    for x in [10.0, pinned.width - 10.0] { tab.point_at(css(".forecast"), x, y) }
+  }
+
+  match each("tap", "turn", "scroll") {
+    "tap" => tab.tap(css(".forecast"))
+    "turn" => tab.resize(568, 320)
+    else => scroll_to_bottom(tab)
+  }
+
+  expect tab.count(css(".at-top, .at-bottom")) == 0
 }

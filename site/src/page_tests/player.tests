@@ -2,6 +2,8 @@
 import test_tabs { BrowserTab, css, open_blank_tab, role, wait }
 
 import ../evenings { Evening }
+import ../forecast
+import ../room { Room }
 import ../things { Thing }
 
 pub const button = "Hold to rewind"
@@ -49,6 +51,15 @@ pub fn line(at: Int) -> Text { ".histories li:nth-child({at + 1}) .entry" }
 
 // A heading, and then a forecast or a report.
 pub fn caption(tab: BrowserTab) -> List<Text> { tab.texts(css(".caption p")) }
+
+// What the caption should say of an event, before any rewind.
+pub fn foretold(room: Room, id: Int) -> List<Text> {
+  (told, outcome) = (room.start.events[id], forecast.rewinding_to(room.start, id))
+  [
+    "{told.thing.label}: {told.text}",
+    "{outcome.rewinds.with_noun("rewind", "rewinds")} would undo {outcome.summary(room)}.",
+  ]
+}
 
 pub const opening_words = "The wizard's teapot is in pieces, and he's due home."
 

@@ -1,3 +1,4 @@
+// Choosing a favorite, and playing around it.
 import test_tabs { BrowserTab, css, open_tab, role, wait }
 
 import ../evenings { Evening }

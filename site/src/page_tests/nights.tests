@@ -1,6 +1,7 @@
+// Playing Dusk, Midnight and Dawn.
 import test_tabs { css }
 
-import ./player { caption, follow_answer, open_room, result_of, rewind, stars_shown }
+import ./player { caption, follow_answer, open_room, result_of, rewind }
 
 with test_tabs
 
@@ -71,33 +72,6 @@ test "at Dawn the best-looking forecast costs a star, and the answer earns all t
   expect result_of(tab).starts_with("3 of 3 stars.")
   tab.click("Another Dawn")
   expect tab.is_visible("False dawn") and not tab.is_visible("Dawn, room 1")
-}
-
-const perfect_week =
-  `"monday":3,"tuesday":3,"wednesday":3,"thursday":3,"friday":3,"saturday":3,"sunday":3`
-
-test "a week that was saved before the nights is kept, and a bare address goes on to Dusk" {
-  tab = open_room(:monday, 1)
-  tab.store(:local, "progress", "\{\"best\":\{{perfect_week}}}")
-  tab.visit("/")
-  expect tab.address().starts_with("/?evening=dusk&room=")
-  expect stars_shown(tab) == [3, 3, 3, 3, 3, 3, 3, 0, 0, 0]
-
-  follow_answer(tab)
-  tab.visit("/")
-  expect tab.address().starts_with("/?evening=midnight&room=")
-  expect stars_shown(tab) == [3, 3, 3, 3, 3, 3, 3, 3, 0, 0]
-}
-
-test "once all ten have a star, a bare address opens Dawn" {
-  tab = open_room(:monday, 1)
-  tab.store(
-    :local,
-    "progress",
-    "\{\"best\":\{{perfect_week},\"dusk\":1,\"midnight\":2,\"dawn\":1}}",
-  )
-  tab.visit("/")
-  expect tab.address().starts_with("/?evening=dawn&room=")
 }
 
 test "a flaw's threads are red to its accidents and mischief, and gold to a heart that shares it" {

@@ -4,7 +4,7 @@ import test_tabs { BrowserTab, css, role }
 import ../dealer
 import ../evenings { Evening }
 import ../events
-import ./player { button, caption, foretold, line, open_room }
+import ./player { button, caption, foretold, line, open_room, opening_words, undone_count }
 import ./screen { obstacles, off_screen, scroll_to_bottom }
 
 with test_tabs
@@ -137,4 +137,33 @@ test "a tapped bead's forecast stays until the next spell" {
   expect tab.is_visible(forecast)
   tab.tap(button)
   expect not tab.is_visible(forecast)
+}
+
+test "an event that's being looked at isn't carried into a smaller room" {
+  set_time_limit(120s)
+  tab = open_room(:sunday, 1)
+  tab.hover(css("#bead-35"))
+  tab.press_in(css("#evening-monday"), "enter")
+  expect tab.is_visible(opening_words)
+  expect undone_count(tab) == 0
+}
+
+test "the caption goes back as the mouse leaves a bead, whose history stays open" {
+  set_time_limit(120s)
+  tab = open_room(:monday, 1)
+  tab.hover(css("#bead-2"))
+  expect caption(tab)[0] == "Cozy: Wool spun into yarn"
+  tab.hover(css("h1"))
+  expect tab.texts(css(".caption .heading")) == [opening_words]
+  expect tab.texts(css(".histories h3")) == ["Cozy, once a sheep"]
+}
+
+test "the caption goes back as the focus leaves a line" {
+  set_time_limit(120s)
+  tab = open_room(:monday, 1)
+  tab.press_in("Favorite", "tab")
+  expect caption(tab)[0] == "Teapot: Thrown on the wheel"
+  tab.press("shift+tab")
+  expect tab.texts(css(".caption .heading")) == [opening_words]
+  expect tab.texts(css(".histories h3")) == ["Teapot, once a lump of clay"]
 }

@@ -1,3 +1,4 @@
+// How a round ends, and the stars that it earns.
 import test_tabs { css, role, wait }
 
 import ./player { button, is_casting, open_room, result_of, rewind, undone_count }

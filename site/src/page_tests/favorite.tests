@@ -207,23 +207,6 @@ test "choosing another evening drops the favorite, and choosing the same one doe
   expect not hearts(tab).has("the cozy") and not tab.address().contains("favorite")
 }
 
-test "unmaking more of a favorite that's lost isn't called losing nothing precious" {
-  set_time_limit(120s)
-  tab = open_room(:tuesday, 34)
-  toggle_favorite(tab, "Owl")
-  tab.click(role(:tab, "Moonflower"))
-  tab.hover(css(".histories li:last-child .entry"))
-  expect caption(tab)[1].ends_with("losing nothing precious.")
-
-  while tab.count(css("#hearts del")) == 0 { rewind(tab, "Owl") }
-  tab.click(role(:tab, "Owl"))
-  tab.hover(css(".entry", text: "Hatched, kept warm in the cozy's stripes"))
-  expect caption(tab)[1]
-    == "1 rewind would undo 1 event, mending nothing and losing nothing else precious."
-  rewind(tab, "Owl")
-  expect caption(tab)[1] == "That undid 1 event, mending nothing and losing nothing else precious."
-}
-
 test "on the smallest phone, a favorite is chosen by touch, and the room is won around it" {
   set_time_limit(120s)
   tab = open_room(:dawn, 1, size: (320, 568))

@@ -1,3 +1,4 @@
+// The help, and the answer that it gives.
 import test_tabs { css, role, wait }
 
 import ./player { follow_answer, open_room, undone_count }

@@ -1,8 +1,75 @@
+// Holding the button and letting go, by key, mouse and touch.
 import test_tabs { BrowserTab, css, wait }
 
-import ./player { button, is_casting, open_room, undone_count }
+import ./player { await_wand, button, is_casting, open_room, rewind, undone_count }
 
 with test_tabs
+
+test "holding Space on the cozy undoes its loop and both accidents" {
+  tab = open_room(:monday, 1)
+  rewind(tab, "Cozy")
+  expect undone_count(tab) == 3
+}
+
+test "the spell stops when the pointer is let go, even away from the button" {
+  tab = open_room(:monday, 1)
+  expect tab.texts(css(".targeted")) == ["Boots"]
+  tab.point_at(button, 30, 20)
+  tab.pointer_down()
+  wait(700ms)
+  tab.point_at(css("h1"), 5, 5)
+  tab.pointer_up()
+  wait(3s)
+  expect undone_count(tab) == 1
+}
+
+test "Enter holds the button while it has the focus" {
+  tab = open_room(:monday, 1)
+  tab.focus(button)
+  await_wand(tab, "Boots")
+  tab.key_down("enter")
+  wait(700ms)
+  tab.key_up("enter")
+  wait(3s)
+  expect undone_count(tab) == 1
+}
+
+test "the right mouse button doesn't cast, and other keys neither cast nor let go" {
+  tab = open_room(:monday, 1)
+  tab.right_click(button)
+  tab.press("a")
+  expect tab.is_visible("The wizard is 20 s away")
+
+  tab.key_down("space")
+  tab.press("a")
+  expect is_casting(tab)
+}
+
+test "a key that's still down from the last round doesn't cast in this one, or start the wizard" {
+  key = each("space", "enter")
+  tab = open_room(:monday, 1)
+  tab.focus(button)
+  tab.key_down(key)
+  tab.click("Restart")
+  tab.focus(button)
+  tab.key_repeat(key)
+  wait(1s)
+  expect undone_count(tab) == 0 and tab.is_visible("The wizard is 20 s away")
+
+  tab.key_up(key)
+  tab.key_down(key)
+  expect is_casting(tab)
+}
+
+test "leaving the tab lets go of the spell" {
+  tab = open_room(:monday, 1)
+  tab.key_down("space")
+  expect is_casting(tab)
+  tab.hide()
+  tab.show()
+  wait(2s)
+  expect undone_count(tab) == 0
+}
 
 test "a second finger that brushes the button doesn't stop the spell" {
   set_time_limit(120s)

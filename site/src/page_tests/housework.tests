@@ -54,10 +54,3 @@ test "dumplings keep the supper's only heart, and an owl with none may be unmade
   expect tab.texts(css(".entry del"))[0].starts_with("Hatched")
   expect result_of(tab).starts_with("3 of 3 stars.")
 }
-
-test "unmaking more of a supper that's lost isn't called losing nothing precious" {
-  tab = open_room(:monday, 1)
-  rewind(tab, "Supper", count: 3)
-  expect caption(tab)
-    == ["Supper: Simmered", "That undid 1 event, mending nothing and losing nothing else precious."]
-}

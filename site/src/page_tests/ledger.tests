@@ -1,3 +1,4 @@
+// The clock, and the lists of what to undo and what to spare.
 import test_tabs { css, role, wait }
 
 import ./player { open_room, rewind }

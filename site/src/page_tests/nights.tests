@@ -73,18 +73,3 @@ test "at Dawn the best-looking forecast costs a star, and the answer earns all t
   tab.click("Another Dawn")
   expect tab.is_visible("False dawn") and not tab.is_visible("Dawn, room 1")
 }
-
-test "a flaw's threads are red to its accidents and mischief, and gold to a heart that shares it" {
-  tab = open_room(:midnight, 1)
-  expect [15, 16, 25].map(effect => tab.count(css("#thread-6-{effect}.trouble"))) == [1, 1, 0]
-  expect [15, 16, 25].map(effect => tab.count(css("#thread-6-{effect}.golden"))) == [0, 0, 1]
-}
-
-// In Dawn 1, event 6 is the candle's flaw, 9 and 2 are the broom's and the cozy's first beads, 5 is
-// the candle's, and 27 and 28 are the moonflower's and the frog's hearts.
-test "the threads that end at a heart are gold, with their arrowheads, and no others are" {
-  tab = open_room(:dawn, 1)
-  expect tab.count(css("#thread-6-28.golden, #thread-9-27.golden")) == 2
-  expect tab.count(css(".thread.golden")) == 2 and tab.count(css(".arrowhead.golden")) == 2
-  expect tab.count(css("#thread-2-5:not(.golden):not(.trouble)")) == 1
-}

@@ -1,3 +1,4 @@
+// The chimes, as a fake speaker hears them.
 import test_tabs { BrowserTab, wait }
 
 import ../evenings { Evening }

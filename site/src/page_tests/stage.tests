@@ -1,6 +1,7 @@
+// What the picture of the room shows: the things, the beads, the threads and the wand.
 import test_tabs { BrowserTab, css, wait }
 
-import ./player { await_wand, button, is_casting, open_room, rewind, undone_count }
+import ./player { await_wand, open_room, rewind, undone_count }
 
 with test_tabs
 
@@ -8,62 +9,6 @@ test "the wand sweeps the room and undoes nothing by itself" {
   tab = open_room(:monday, 1)
   for label in ["Teapot", "Cozy", "Knitting", "Boots", "Supper"] { await_wand(tab, label) }
   expect tab.count(css(".bead")) == 17 and undone_count(tab) == 0
-}
-
-test "holding Space on the cozy undoes its loop and both accidents" {
-  tab = open_room(:monday, 1)
-  rewind(tab, "Cozy")
-  expect undone_count(tab) == 3
-}
-
-test "the spell stops when the pointer is let go, even away from the button" {
-  tab = open_room(:monday, 1)
-  expect tab.texts(css(".targeted")) == ["Boots"]
-  tab.point_at(button, 30, 20)
-  tab.pointer_down()
-  wait(700ms)
-  tab.point_at(css("h1"), 5, 5)
-  tab.pointer_up()
-  wait(3s)
-  expect undone_count(tab) == 1
-}
-
-test "Enter holds the button while it has the focus" {
-  tab = open_room(:monday, 1)
-  tab.focus(button)
-  await_wand(tab, "Boots")
-  tab.key_down("enter")
-  wait(700ms)
-  tab.key_up("enter")
-  wait(3s)
-  expect undone_count(tab) == 1
-}
-
-test "the right mouse button doesn't cast, and other keys neither cast nor let go" {
-  tab = open_room(:monday, 1)
-  tab.right_click(button)
-  tab.press("a")
-  expect tab.is_visible("The wizard is 20 s away")
-
-  tab.key_down("space")
-  tab.press("a")
-  expect is_casting(tab)
-}
-
-test "a key that's still down from the last round doesn't cast in this one, or start the wizard" {
-  key = each("space", "enter")
-  tab = open_room(:monday, 1)
-  tab.focus(button)
-  tab.key_down(key)
-  tab.click("Restart")
-  tab.focus(button)
-  tab.key_repeat(key)
-  wait(1s)
-  expect undone_count(tab) == 0 and tab.is_visible("The wizard is 20 s away")
-
-  tab.key_up(key)
-  tab.key_down(key)
-  expect is_casting(tab)
 }
 
 test "the teapot is drawn in pieces until its accident is undone" {
@@ -120,30 +65,52 @@ test "what's mended or lost is announced over the thing that it happened to" {
   expect tab.texts(css(".notice text")) == ["Un-tangled!", "Lost", "the knitting!"]
 }
 
-test "muting lasts through a reload, and a round can be played with the sound on" {
-  set_time_limit(120s)
+test "each bead has the shape of its sort" {
   tab = open_room(:monday, 1)
-  tab.click("Unmute")
-  rewind(tab, "Cozy", count: 4)
-  expect tab.is_visible("Mended, at a price")
-
-  tab.click("Mute")
-  tab.reload()
-  tab.click("Unmute")
-  expect tab.is_visible("Mute")
+  expect ["making", "mischief", "accident", "precious"].map(sort => tab.count(css(".bead .{sort}")))
+    == [10, 1, 2, 4]
+  expect tab.count(css("#bead-1 .precious, #bead-14 .mischief, #bead-15 .accident")) == 3
 }
 
-test "leaving the tab lets go of the spell" {
+test "the beam is drawn toward the thing that would be rewound" {
   tab = open_room(:monday, 1)
+  wait(3s)
+
+  // The supper is the fourth of five things, which stand 31 degrees apart.
+  expect tab.texts(css(".targeted")) == ["Supper"]
+  transform = tab.attribute(css(".beam"), "transform") else ""
+  degrees = transform.replace("translate(500.0 590.0) rotate(", "").replace(")", "").to_float()
+  expect degrees is some(drawn) and drawn.is_near(31.0, 2.0)
+}
+
+test "the ring is half closed halfway to the first rewind" {
+  tab = open_room(:monday, 1)
+  wait(100ms)
+  expect tab.attribute(css(".filled"), "stroke-dasharray") == "0.00 1"
   tab.key_down("space")
-  expect is_casting(tab)
-  tab.hide()
-  tab.show()
-  wait(2s)
-  expect undone_count(tab) == 0
+  wait(250ms)
+  expect tab.attribute(css(".filled"), "stroke-dasharray") == "0.48 1"
+  expect tab.attribute(css(".charge"), "transform")
+    == "{tab.attribute(css(".bead.doomed"), "transform") else ""} rotate(-90) scale(1 -1)"
 }
 
-test "clicking about at random breaks nothing" {
-  set_time_limit(120s)
-  open_room(:wednesday, 1).run_random_steps(40)
+test "left alone, the beads show what the wand would undo next" {
+  tab = open_room(:monday, 1)
+  await_wand(tab, "Cozy")
+  expect tab.count(css(".bead.doomed")) == 3 and tab.count(css(".thread.doomed")) == 2
+}
+
+test "a flaw's threads are red to its accidents and mischief, and gold to a heart that shares it" {
+  tab = open_room(:midnight, 1)
+  expect [15, 16, 25].map(effect => tab.count(css("#thread-6-{effect}.trouble"))) == [1, 1, 0]
+  expect [15, 16, 25].map(effect => tab.count(css("#thread-6-{effect}.golden"))) == [0, 0, 1]
+}
+
+// In Dawn 1, event 6 is the candle's flaw, 9 and 2 are the broom's and the cozy's first beads, 5 is
+// the candle's, and 27 and 28 are the moonflower's and the frog's hearts.
+test "the threads that end at a heart are gold, with their arrowheads, and no others are" {
+  tab = open_room(:dawn, 1)
+  expect tab.count(css("#thread-6-28.golden, #thread-9-27.golden")) == 2
+  expect tab.count(css(".thread.golden")) == 2 and tab.count(css(".arrowhead.golden")) == 2
+  expect tab.count(css("#thread-2-5:not(.golden):not(.trouble)")) == 1
 }

@@ -131,9 +131,9 @@ These hold on screens from 320 by 568 up, either way round.
 ### Addresses and saved stars
 
 The address names the room and any favorite, as in `?evening=monday&room=1&favorite=cozy`, and always
-opens the same room, so you can send it to a friend. A favorite that can't be had is left out. With no
-evening, it opens the first of the ten that has no star, or else Dawn. With no room, it picks one at
-random.
+opens the same room, so you can send it to a friend. A favorite that can't be had is left out. An
+address with no evening opens the first of the ten that has no star, or else Dawn, and one with no
+room opens a random one.
 
 The browser keeps your best stars for each evening and night, and a round never lowers them or changes
 another's. A saved score below 0 or above 3 counts as none. If the save can't be read at all, every
@@ -165,7 +165,7 @@ exists without passing (room.stet). The dealer throws away a story that fails, a
 - The answer mends the room, and loses nothing precious.
 - The teapot is smashed, something is precious, and the shelves hold each thing that has a history,
   once, and nothing else.
-- Each thing that "What's precious" protects has a heart that depends on all of its making.
+- Unmaking the knitting, the supper or the favorite loses that thing's own heart.
 - Each flaw is one of the two kinds, on a thing with no heart and no other flaw. As it's dealt, a room
   has the right number of each (dealer.stet).
 
